@@ -61,8 +61,59 @@ pub data Breakdown {
 // Why an amount can't be sent.
 pub type Refusal = below_minimum | above_maximum | no_fee_band | payout_too_large | nothing_left
 
+// The payout in paisa for an amount in this band, written as one formula for the claims to use.
+pub spec fn paid_out(tariff: Tariff, band: FeeBand, amount: Int) -> Int {
+  dirhams = amount * (10_000 - band.percent.units) / 100 - band.flat.units
+  paisa = max(dirhams, 0) * tariff.rate.units / 1_000_000
+  paisa / tariff.payout_step.units * tariff.payout_step.units
+}
+
+// The provider accepts this amount in this band, and the family is left with at least `paisa`.
+pub spec fn delivers_in(tariff: Tariff, band: FeeBand, amount: Int, paisa: Int) -> Bool {
+  payout = paid_out(tariff, band, amount)
+  band.from <= amount <= band.to
+    and tariff.min_amount <= amount <= tariff.max_amount
+    and (if tariff.max_payout is some(limit) { payout <= limit.units })
+    and payout - tariff.pickup_fee.units - tariff.trip_cost.units >= paisa
+}
+
+pub spec fn delivers(tariff: Tariff, amount: Int, paisa: Int) -> Bool {
+  any band in tariff.bands { delivers_in(tariff, band, amount, paisa) }
+}
+
+// No money appears or goes missing between one line and the next, and no deduction is negative.
+pub spec fn adds_up(lines: Breakdown) -> Bool {
+  lines.flat_fee.units + lines.percent_fee.units + lines.exchanged.units == lines.amount * 100
+    and lines.converted.units == lines.exchanged.units * lines.rate.units / 1_000_000
+    and lines.rounding.units + lines.payout.units == lines.converted.units
+    and lines.pickup_fee.units + lines.trip_cost.units + lines.delivered.units == lines.payout.units
+    and lines.flat_fee >= 0
+    and lines.percent_fee >= 0
+    and lines.rounding >= 0
+    and lines.pickup_fee >= 0
+    and lines.trip_cost >= 0
+}
+
+// Each line is what this tariff says for the breakdown's amount.
+pub spec fn follows(lines: Breakdown, tariff: Tariff) -> Bool {
+  lines.rate == tariff.rate
+    and lines.pickup_fee == tariff.pickup_fee
+    and lines.trip_cost == tariff.trip_cost
+    and any band in tariff.bands {
+      delivers_in(tariff, band, lines.amount, 1)
+        and lines.flat_fee == band.flat
+        and lines.percent_fee.units == (lines.amount * band.percent.units + 99) / 100
+        and lines.payout.units == paid_out(tariff, band, lines.amount)
+    }
+}
+
 // Works forward from an amount to what the family gets.
 export fn work_forward(tariff: Tariff, amount: Amount) -> Breakdown fails Refusal {
+  claim succeeds == delivers(tariff, amount, 1)
+  claim if succeeds {
+    result.amount == amount and follows(result, tariff) and adds_up(result)
+  }
+
   if amount < tariff.min_amount { fail :below_minimum }
   if amount > tariff.max_amount { fail :above_maximum }
   band = tariff.bands.first_where(each => each.from <= amount <= each.to) else fail :no_fee_band

@@ -144,3 +144,54 @@ export fn work_forward(tariff: Tariff, amount: Amount) -> Breakdown fails Refusa
     delivered,
   }
 }
+
+// Works backward to the smallest amount that leaves the family with at least `need`. Returns none
+// if the provider's limits allow no such amount.
+//
+// Handing over more can deliver less where a fee jumps, so a search over all amounts could miss the
+// answer. Within one band it never does, so each band is solved by itself.
+pub fn smallest_amount(tariff: Tariff, need: Sum) -> Amount? {
+  claim if result is some(amount) { delivers(tariff, amount, need.units) }
+  claim every other: Int {
+    if delivers(tariff, other, need.units) { result is some(amount) and amount <= other }
+  }
+
+  var smallest: Amount? = none
+  for at, band in tariff.bands {
+    invariant if smallest is some(amount) { delivers(tariff, amount, need.units) }
+    invariant every done in tariff.bands[..at] {
+      every other: Int {
+        if delivers_in(tariff, done, other, need.units) {
+          smallest is some(amount) and amount <= other
+        }
+      }
+    }
+
+    amount = smallest_in_band(tariff, band, need) else continue
+    smallest = min(amount, smallest else amount)
+  }
+
+  smallest
+}
+
+fn smallest_in_band(tariff: Tariff, band: FeeBand, need: Sum) -> Amount? {
+  proved require tariff.bands.has(band)
+  claim if result is some(amount) { delivers_in(tariff, band, amount, need.units) }
+  claim every other: Int {
+    if delivers_in(tariff, band, other, need.units) { result is some(amount) and amount <= other }
+  }
+
+  // These undo the steps of `work_forward`, last first. Each rounds up where that rounds down.
+  payout = (need + tariff.pickup_fee + tariff.trip_cost).units.round_up(tariff.payout_step.units)
+  exchanged = (payout * 1_000_000).ceil_div(tariff.rate.units)
+  if exchanged > band.to * 100 { return none }
+  enough = ((exchanged + band.flat.units) * 100).ceil_div(10_000 - band.percent.units)
+
+  // The band or the provider's minimum may force more than enough.
+  amount = max(enough, max(band.from, tariff.min_amount))
+  if amount > band.to { return none }
+
+  // If this amount is over one of the provider's limits, so is the rest of the band.
+  _ = work_forward(tariff, amount) catch _ { return none }
+  amount
+}

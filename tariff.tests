@@ -63,3 +63,75 @@ test "bands may touch, in any order, but not overlap" {
   expect are_apart([FeeBand { from: 101, to: 200 }, low])
   expect not are_apart([low, FeeBand { from: 300, to: 400 }, FeeBand { from: 100, to: 200 }])
 }
+
+test "the smallest amount covers the fees, the rounding and the trip" {
+  expect smallest_amount(stepped(), 49_880) == 1401
+  expect smallest_amount(stepped(), 49_880.01) == 1402
+}
+
+test "the amount stays under a jump in the fee for as long as it can" {
+  expect smallest_amount(stepped(), 35_720) == 1000
+  expect smallest_amount(stepped(), 35_721) == 1013
+}
+
+test "the amount goes up to a threshold where the fee is waived" {
+  expect smallest_amount(stepped(), 108_130) == 2999
+  expect smallest_amount(stepped(), 108_131) == 3000
+  expect work_forward(stepped(), 3000).delivered == 109_170
+}
+
+test "the provider's limits bound the amount" {
+  expect smallest_amount(stepped(), 1) == 50
+  expect smallest_amount(stepped(), 182_260) == 5000
+  expect smallest_amount(stepped(), 182_261) is none
+  expect smallest_amount(Tariff { ..stepped(), bands: [] }, 1) is none
+}
+
+test "a band whose payout is over the limit gives way to a dearer one that fits" {
+  bands: List<FeeBand> = [FeeBand { from: 100, to: 199 }, FeeBand { from: 200, to: 300, flat: 150 }]
+  tariff = Tariff { bands, min_amount: 1, max_amount: 300, rate: 10, max_payout: 600 }
+  expect smallest_amount(tariff, 550) == 205
+}
+
+test "the largest and smallest numbers are worked exactly" {
+  bands: List<FeeBand> = [FeeBand { from: 1, to: 10_000_000 }]
+  tariff = Tariff { bands, min_amount: 1, max_amount: 10_000_000, rate: 1000 }
+  expect smallest_amount(tariff, 10_000_000_000) == 10_000_000
+  expect smallest_amount(Tariff { ..tariff, rate: 0.000001 }, 10) == 10_000_000
+  expect smallest_amount(Tariff { ..tariff, rate: 0.000001 }, 10_000_000_000) is none
+}
+
+// Generated tariffs are small, so that trying every amount is quick and most needs can be met.
+type Width = Int where 1 <= it <= 60
+type SmallFee = Riyals where 0 <= it <= 30
+type SmallRate = Rate where 30 <= it <= 45
+type SmallSum = Rupees where 0 < it <= 100
+type SmallNeed = Rupees where 0 < it <= 5000
+
+data Piece { width: Width, is_gap: Bool, flat: SmallFee, percent: Percent }
+
+test "the smallest amount is the first that works when each is tried in turn" (
+  pieces: [Piece; 5],
+  min_amount: Width,
+  rate: SmallRate,
+  payout_step: SmallSum,
+  trip_cost: SmallSum,
+  max_payout: SmallNeed?,
+  need: SmallNeed,
+) {
+  var bands = List<FeeBand>(), from = 1
+  for piece in pieces {
+    band = FeeBand { from, to: from + piece.width - 1, flat: piece.flat, percent: piece.percent }
+    if not piece.is_gap { bands.insert(bands.size / 2, band) }
+    from += piece.width
+  }
+
+  tariff = Tariff { bands, min_amount, max_amount: 200, rate, payout_step, max_payout, trip_cost }
+  var first: Amount? = none
+  for amount in reverse 1..=300 {
+    lines = work_forward(tariff, amount) catch _ { continue }
+    if lines.delivered >= need { first = amount }
+  }
+
+  expect smallest_amount(tariff, need) == first
+}

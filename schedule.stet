@@ -1,0 +1,124 @@
+// When a transfer is accepted, ready, collected and brought home.
+
+import time { Date, DayNumber }
+
+// The numbers are those of `Date.weekday`.
+pub table Weekday | number: Int {
+  monday          | 1
+  tuesday         | 2
+  wednesday       | 3
+  thursday        | 4
+  friday          | 5
+  saturday        | 6
+  sunday          | 7
+}
+
+// The days on which an office is closed. The lists may be in any order, and may have repeats.
+pub data Calendar { weekend: List<Weekday> = [], holidays: List<Date> = [] }
+  where Weekday.all.any(day => not weekend.has(day)), "every day of the week is closed"
+
+fn Calendar.is_open(self, day: DayNumber) -> Bool {
+  claim result == is_open_on(self, day)
+
+  date = Date.from_day_number(day)
+  not @weekend.any(closed => closed.number == date.weekday()) and not @holidays.has(date)
+}
+
+// Day 0, which is 1970-01-01, was a Thursday.
+pub spec fn is_open_on(calendar: Calendar, day: Int) -> Bool {
+  (every closed in calendar.weekend { closed.number != (day + 3).floor_mod(7) + 1 })
+    and every holiday in calendar.holidays { holiday.day_number() != day }
+}
+
+// How many of the days in `from..to` are open.
+pub spec fn open_days(calendar: Calendar, from: Int, to: Int) -> Int {
+  decreases max(to - from, 0)
+
+  if to <= from { return 0 }
+  open_days(calendar, from, to - 1) + if is_open_on(calendar, to - 1) { 1 } else { 0 }
+}
+
+proof fn open_days_grow(calendar: Calendar, from: Int, day: Int, later: Int) {
+  decreases max(later - day, 0)
+  claim if from <= day < later and is_open_on(calendar, day) {
+    open_days(calendar, from, day) < open_days(calendar, from, later)
+  }
+
+  if day < later { open_days_grow(calendar, from, day, later - 1) }
+}
+
+// `day` is open, and there are just `skipped` open days from `from` until it.
+pub spec fn is_open_day_after(calendar: Calendar, from: Int, skipped: Int, day: Int) -> Bool {
+  from <= day and is_open_on(calendar, day) and open_days(calendar, from, day) == skipped
+}
+
+// The day number of 9999-12-31, after which there are no Dates.
+const last_day = 2_932_896
+
+// Returns the first open day on or after `from`, once `skipped` open days have gone by.
+fn Calendar.open_day(self, from: DayNumber, skipped: Size = 0) -> DayNumber? {
+  claim if result is some(day) { is_open_day_after(self, from, skipped, day) }
+  claim every day: DayNumber {
+    if is_open_day_after(self, from, skipped, day) { result == day }
+  } by {
+    open_days_grow(self, from, day, result else last_day + 1)
+    open_days_grow(self, from, result else last_day + 1, day)
+  }
+
+  var seen = 0
+  for day in from..last_day + 1 {
+    invariant seen == open_days(self, from, day) and seen <= skipped
+
+    if not @is_open(day) { continue }
+    if seen == skipped { return day }
+    seen += 1
+  }
+
+  none
+}
+
+pub data Schedule {
+  // The days on which the provider accepts transfers and works on them.
+  business_days: Calendar,
+
+  // The business days that a transfer takes. With 0, it is ready on the day that it's accepted.
+  processing_days: Size = 0,
+
+  // The days on which the family can collect.
+  pickup_days: Calendar,
+
+  // The days that it takes to get home with the money, whether or not anything is open.
+  trip_days: Size = 0,
+}
+
+pub data Timeline { accepted: Date, ready: Date, collected: Date, arrives: Date }
+
+// Each step is on the first day that the schedule allows it.
+pub spec fn keeps_to(dates: Timeline, schedule: Schedule, sent: Date) -> Bool {
+  accepted = dates.accepted.day_number()
+  ready = dates.ready.day_number()
+  collected = dates.collected.day_number()
+  is_open_day_after(schedule.business_days, sent.day_number(), 0, accepted)
+    and is_open_day_after(schedule.business_days, accepted, schedule.processing_days, ready)
+    and is_open_day_after(schedule.pickup_days, ready, 0, collected)
+    and dates.arrives.day_number() == collected + schedule.trip_days
+}
+
+// Follows a transfer that is sent on `sent`. Returns none if it wouldn't arrive by the year 9999.
+pub fn timeline(schedule: Schedule, sent: Date) -> Timeline? {
+  claim if result is some(dates) { keeps_to(dates, schedule, sent) }
+  claim if result is none {
+    every dates: Timeline { not keeps_to(dates, schedule, sent) }
+  }
+
+  accepted = try schedule.business_days.open_day(sent.day_number())
+  ready = try schedule.business_days.open_day(accepted, skipped: schedule.processing_days)
+  collected = try schedule.pickup_days.open_day(ready)
+  arrives = try DayNumber.of(collected + schedule.trip_days)
+  Timeline {
+    accepted: Date.from_day_number(accepted),
+    ready: Date.from_day_number(ready),
+    collected: Date.from_day_number(collected),
+    arrives: Date.from_day_number(arrives),
+  }
+}

@@ -2,4 +2,110 @@
 
 must not panic
 
-import ./tariff
+import time { Date }
+import ./money { Rupees, Sum }
+import ./schedule { Schedule, Timeline, keeps_to, timeline }
+import ./tariff { Breakdown, Tariff, adds_up, delivers, follows, smallest_amount, work_forward }
+
+// The family has to be home with `need` by the end of `due`. The worker can pay on `sent`.
+pub data Request { need: Sum, sent: Date, due: Date }
+
+// One way to send the money. A firm that has several, such as cash and a bank deposit, is listed
+// once for each.
+pub data Provider { tariff: Tariff, schedule: Schedule }
+
+pub data Quote {
+  // The provider's position in the caller's list.
+  provider: Size,
+  breakdown: Breakdown,
+
+  // How much more than the need is delivered.
+  surplus: Rupees,
+  timeline: Timeline,
+
+  // This is 0 if the money arrives in time.
+  days_late: Int,
+}
+
+// Why a provider has no quote.
+pub type Reason =
+  // No amount within its bands and limits delivers enough.
+  | beyond_limits
+  // The money wouldn't arrive by the year 9999.
+  | never_arrives
+
+// All that a quote promises.
+spec fn is_right(quote: Quote, request: Request, provider: Provider) -> Bool {
+  lines = quote.breakdown
+  lines.delivered >= request.need
+    and (every less in 0..lines.amount { not delivers(provider.tariff, less, request.need.units) })
+    and follows(lines, provider.tariff)
+    and adds_up(lines)
+    and quote.surplus.units == lines.delivered.units - request.need.units
+    and keeps_to(quote.timeline, provider.schedule, request.sent)
+    and quote.days_late == max(quote.timeline.arrives.day_number() - request.due.day_number(), 0)
+}
+
+spec fn is_true(reason: Reason, request: Request, provider: Provider) -> Bool {
+  match reason {
+    :beyond_limits => every amount: Int {
+      not delivers(provider.tariff, amount, request.need.units)
+    }
+    :never_arrives => every dates: Timeline { not keeps_to(dates, provider.schedule, request.sent) }
+  }
+}
+
+fn make_quote(request: Request, provider: Provider, position: Size) -> Quote fails Reason {
+  claim if succeeds {
+    result.provider == position and is_right(result, request, provider)
+  }
+
+  claim if fails :beyond_limits { is_true(:beyond_limits, request, provider) }
+  claim if fails :never_arrives { is_true(:never_arrives, request, provider) }
+
+  amount = smallest_amount(provider.tariff, request.need) else fail :beyond_limits
+  breakdown = work_forward(provider.tariff, amount) catch _ { panic("this amount can be sent") }
+  dates = timeline(provider.schedule, request.sent) else fail :never_arrives
+  Quote {
+    provider: position,
+    breakdown,
+    surplus: breakdown.delivered - request.need,
+    timeline: dates,
+    days_late: max(time.days_between(request.due, dates.arrives), 0),
+  }
+}
+
+pub data Unavailable { provider: Size, reason: Reason }
+
+// Each provider is in one of these lists.
+pub data Comparison { quotes: List<Quote>, unavailable: List<Unavailable> }
+
+// Quotes each provider that can deliver the need, and says why the others can't.
+export fn compare(request: Request, providers: [Provider]) -> Comparison {
+  claim every quote in result.quotes {
+    quote.provider < providers.size and is_right(quote, request, providers[quote.provider])
+  }
+
+  claim every left_out in result.unavailable {
+    left_out.provider < providers.size
+      and is_true(left_out.reason, request, providers[left_out.provider])
+  }
+
+  claim every position in 0..providers.size {
+    result.quotes.count(quote => quote.provider == position)
+        + result.unavailable.count(left_out => left_out.provider == position)
+      == 1
+  }
+
+  var quotes = List<Quote>(), unavailable = List<Unavailable>()
+  for position, provider in providers {
+    quote = make_quote(request, provider, position) catch reason {
+      unavailable.push(Unavailable { provider: position, reason })
+      continue
+    }
+
+    quotes.push(quote)
+  }
+
+  Comparison { quotes, unavailable }
+}

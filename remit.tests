@@ -1,0 +1,50 @@
+import ./money { Fee, Rate }
+import ./schedule { Calendar }
+import ./tariff { FeeBand }
+
+fn january(day: time.Day) -> Date { Date { year: 2027, month: 1, day } }
+
+fn school_fees() -> Request { Request { need: 40_000, sent: january(7), due: january(10) } }
+
+// It's always open, takes up to 2,000 riyals, and delivers `days` after the money is sent.
+fn provider(flat: Fee, days: Size, rate: Rate = 40) -> Provider {
+  bands: List<FeeBand> = [FeeBand { from: 1, to: 2000, flat }]
+  Provider {
+    tariff: Tariff { bands, min_amount: 1, max_amount: 2000, rate },
+    schedule: Schedule {
+      business_days: Calendar {},
+      processing_days: days,
+      pickup_days: Calendar {},
+    },
+  }
+}
+
+test "a quote is its amount worked forward, with the surplus and the arrival date" {
+  offer = provider(12.5, 2)
+  quote = compare(school_fees(), [offer]).quotes[0]
+  expect quote.breakdown == work_forward(offer.tariff, 1013)
+  expect quote.surplus == 20
+  expect quote.timeline.arrives == january(9)
+}
+
+test "the due date itself is in time" {
+  (days, days_late) = each((0, 0), (3, 0), (4, 1), (10, 7))
+  expect compare(school_fees(), [provider(10, days)]).quotes[0].days_late == days_late
+}
+
+test "a due date that has passed still gets quotes, which are late" {
+  request = Request { ..school_fees(), due: january(5) }
+  expect compare(request, [provider(10, 0)]).quotes[0].days_late == 2
+}
+
+test "a provider that can't deliver is listed with the reason" {
+  providers = [provider(1001, 0), provider(10, 0), provider(10, 3_000_000)]
+  comparison = compare(school_fees(), providers)
+  expect comparison.quotes.map(quote => quote.provider) == [1]
+  expect comparison.unavailable == [
+    Unavailable { provider: 0, reason: :beyond_limits },
+    Unavailable { provider: 2, reason: :never_arrives },
+  ]
+}
+
+expect compare(school_fees(), []) == Comparison { quotes: [], unavailable: [] }

@@ -75,12 +75,21 @@ fn make_quote(request: Request, provider: Provider, position: Size) -> Quote fai
   }
 }
 
+// Quotes that are in time come first, cheapest first. Late ones follow, least late first. At the
+// same price, the quote that delivers more wins, and then the one that arrives sooner.
+fn ranks_above(a: Quote, b: Quote) -> Bool {
+  if a.days_late != b.days_late { return a.days_late < b.days_late }
+  if a.breakdown.amount != b.breakdown.amount { return a.breakdown.amount < b.breakdown.amount }
+  if a.surplus != b.surplus { return a.surplus > b.surplus }
+  a.timeline.arrives.day_number() < b.timeline.arrives.day_number()
+}
+
 pub data Unavailable { provider: Size, reason: Reason }
 
-// Each provider is in one of these lists.
+// Each provider is in one of these lists. The best quote is first.
 pub data Comparison { quotes: List<Quote>, unavailable: List<Unavailable> }
 
-// Quotes each provider that can deliver the need, and says why the others can't.
+// Ranks a quote from each provider that can deliver the need, and says why the others can't.
 export fn compare(request: Request, providers: [Provider]) -> Comparison {
   claim every quote in result.quotes {
     quote.provider < providers.size and is_right(quote, request, providers[quote.provider])
@@ -97,14 +106,36 @@ export fn compare(request: Request, providers: [Provider]) -> Comparison {
       == 1
   }
 
+  // A late option is never above one that is in time, and nor is a dearer one.
+  claim every below in 0..result.quotes.size {
+    every above in 0..below {
+      if result.quotes[below].timeline.arrives <= request.due {
+        result.quotes[above].timeline.arrives <= request.due
+          and result.quotes[above].breakdown.amount <= result.quotes[below].breakdown.amount
+      }
+    }
+  }
+
   var quotes = List<Quote>(), unavailable = List<Unavailable>()
   for position, provider in providers {
+    invariant every each: Int {
+      quotes.count(quote => quote.provider == each)
+          + unavailable.count(left_out => left_out.provider == each)
+        == if 0 <= each < position { 1 } else { 0 }
+    }
+
     quote = make_quote(request, provider, position) catch reason {
       unavailable.push(Unavailable { provider: position, reason })
       continue
     }
 
     quotes.push(quote)
+  }
+
+  spec unranked = quotes
+  quotes.sort_with(ranks_above)
+  prove every each: Int {
+    quotes.count(quote => quote.provider == each) == unranked.count(quote => quote.provider == each)
   }
 
   Comparison { quotes, unavailable }

@@ -48,3 +48,20 @@ test "a provider that can't deliver is listed with the reason" {
 }
 
 expect compare(school_fees(), []) == Comparison { quotes: [], unavailable: [] }
+
+fn ranking(providers: [Provider]) -> List<Size> {
+  compare(school_fees(), providers).quotes.map(quote => quote.provider)
+}
+
+test "the cheapest quote that is in time is first, however cheap a late one is" {
+  expect ranking([provider(0, 4), provider(900, 0), provider(20, 3)]) == [2, 1, 0]
+}
+
+test "among late quotes the least late is first, and then the cheapest" {
+  expect ranking([provider(0, 9), provider(30, 4), provider(20, 4)]) == [2, 1, 0]
+}
+
+test "at the same price, more rupees win, then an earlier day, then the caller's order" {
+  providers = [provider(10, 2), provider(10, 1), provider(10, 3, rate: 40.01), provider(10, 1)]
+  expect ranking(providers) == [2, 1, 3, 0]
+}

@@ -15,7 +15,7 @@ pub table Weekday | number: Int {
 
 // The days on which an office is closed. The lists may be in any order, and may have repeats.
 pub data Calendar { weekend: List<Weekday> = [], holidays: List<Date> = [] }
-  where Weekday.all.any(day => not weekend.has(day)), "every day of the week is closed"
+  where Weekday.all.any(day => not weekend.has(day))
 
 fn Calendar.is_open(self, day: DayNumber) -> Bool {
   claim result == is_open_on(self, day)

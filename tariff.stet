@@ -3,12 +3,14 @@
 import ./money { Amount, Cost, Fee, Percent, Rate, Riyals, Rupees, Sum }
 
 // The fee for handing over any amount in `from..=to`. The percentage is of the whole amount.
-pub data FeeBand { from: Amount, to: Amount, flat: Fee = 0, percent: Percent = 0 }
-  where from <= to, "a fee band ends before it starts"
+pub data FeeBand { from: Amount, to: Amount, flat: Fee = 0, percent: Percent = 0 } where from <= to
+
+// An amount in two bands would have two fees. A host that breaks the rule is told this type's name.
+pub type NonOverlappingBands = List<FeeBand> where are_apart(it)
 
 pub data Tariff {
   // These may be in any order. An amount that is in no band can't be sent.
-  bands: List<FeeBand>,
+  bands: NonOverlappingBands,
   min_amount: Amount,
   max_amount: Amount,
   rate: Rate,
@@ -22,11 +24,8 @@ pub data Tariff {
   // The family pays these two out of the payout.
   pickup_fee: Cost = 0,
   trip_cost: Cost = 0,
-}
-  where min_amount <= max_amount, "the minimum amount is above the maximum",
-    are_apart(bands), "two fee bands overlap"
+} where min_amount <= max_amount
 
-// An amount in two bands would have two fees.
 fn are_apart(bands: [FeeBand]) -> Bool {
   every i in 0..bands.size {
     every j in 0..i { bands[i].to < bands[j].from or bands[j].to < bands[i].from }

@@ -1,0 +1,2 @@
+#include "lib/remit_rt.c"
+#include "lib/remit_try.c"

@@ -25,6 +25,8 @@ var _ string
 type call struct {
 	heap *C.remit_Heap
 	pins runtime.Pinner
+
+	invalid error // Set if an argument couldn't be converted, so the call mustn't be made.
 }
 
 func begin() *call {

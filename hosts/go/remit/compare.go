@@ -1,0 +1,124 @@
+package remit
+
+// #include "lib/remit.h"
+import "C"
+
+import (
+	"fmt"
+	"unsafe"
+)
+
+// Request says that the family has to be home with Need by the end of Due, and that the worker can
+// pay on Sent.
+type Request struct {
+	Need      Rupees
+	Sent, Due Date
+}
+
+// Provider is one way to send the money. List a firm that has several once for each.
+type Provider struct {
+	Name     string // Only for the caller's own use.
+	Tariff   Tariff
+	Schedule Schedule
+}
+
+// Quote is the smallest whole amount that delivers the need through one provider.
+type Quote struct {
+	Provider int // The provider's position in the caller's list.
+	Breakdown
+	Surplus Rupees // How much more than the need is delivered.
+	Timeline
+	DaysLate int // This is 0 if the money arrives in time.
+}
+
+// Reason says why a provider has no quote.
+type Reason string
+
+const (
+	BeyondLimits Reason = "no amount within its limits delivers enough"
+	NeverArrives Reason = "the money wouldn't arrive by the year 9999"
+)
+
+var reasons = [...]Reason{
+	C.remit_Reason_beyond_limits: BeyondLimits,
+	C.remit_Reason_never_arrives: NeverArrives,
+}
+
+type Unavailable struct {
+	Provider int // The provider's position in the caller's list.
+	Reason   Reason
+}
+
+// Comparison has each provider in one of its lists. The best quote is first.
+type Comparison struct {
+	Quotes      []Quote
+	Unavailable []Unavailable
+}
+
+// InvalidProvider is the error for a provider whose terms break a rule, such as a rate of zero. A
+// caller can leave that provider out, and compare the others.
+type InvalidProvider struct {
+	Provider int // The provider's position in the caller's list.
+	Name     string
+	Err      error
+}
+
+func (e *InvalidProvider) Error() string {
+	return fmt.Sprintf("invalid provider %d (%q): %v", e.Provider, e.Name, e.Err)
+}
+
+// Compare ranks a quote from each provider that can deliver the need, and says why the others can't.
+func Compare(request Request, providers []Provider) (Comparison, error) {
+	comparison, err := compare(request, providers)
+	if err == nil {
+		return comparison, nil
+	}
+
+	// The library says which rule was broken but not by what, so try each part by itself.
+	if _, err := compare(request, nil); err != nil {
+		return Comparison{}, fmt.Errorf("invalid request: %w", err)
+	}
+	for i, provider := range providers {
+		if _, err := compare(request, providers[i:i+1]); err != nil {
+			return Comparison{}, &InvalidProvider{Provider: i, Name: provider.Name, Err: err}
+		}
+	}
+	return Comparison{}, err
+}
+
+func compare(request Request, providers []Provider) (Comparison, error) {
+	c := begin()
+	defer c.end()
+
+	asked := C.remit_Request{
+		need: C.int64_t(request.Need.units),
+		sent: cDate(request.Sent),
+		due:  cDate(request.Due),
+	}
+	var lent C.remit_ProviderSlice
+	lent.data, lent.size = lend(c, providers, func(p Provider) C.remit_Provider {
+		return C.remit_Provider{tariff: c.tariff(p.Tariff), schedule: c.schedule(p.Schedule)}
+	})
+	if c.invalid != nil {
+		return Comparison{}, c.invalid
+	}
+	var result C.remit_Comparison
+	if err := c.check(C.remit_try_compare(c.heap, &asked, lent, &result)); err != nil {
+		return Comparison{}, err
+	}
+
+	var comparison Comparison
+	for _, q := range unsafe.Slice(result.quotes.data, result.quotes.size) {
+		comparison.Quotes = append(comparison.Quotes, Quote{
+			Provider:  int(q.provider),
+			Breakdown: goBreakdown(q.breakdown),
+			Surplus:   Rupees{int64(q.surplus)},
+			Timeline:  goTimeline(q.timeline),
+			DaysLate:  int(q.days_late),
+		})
+	}
+	for _, u := range unsafe.Slice(result.unavailable.data, result.unavailable.size) {
+		comparison.Unavailable = append(comparison.Unavailable, Unavailable{int(u.provider), reasons[u.reason]})
+	}
+	return comparison, nil
+}

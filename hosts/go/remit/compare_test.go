@@ -1,0 +1,119 @@
+package remit
+
+import (
+	"errors"
+	"reflect"
+	"strings"
+	"sync"
+	"testing"
+	"time"
+)
+
+// 2027-01-08 is a Friday.
+func january(day int) Date { return Date{2027, time.January, day} }
+
+func schoolFees() Request { return Request{Need: rupees("49875"), Sent: january(8), Due: january(12)} }
+
+func providers() []Provider {
+	slow := Schedule{
+		BusinessDays:   Calendar{Weekend: []time.Weekday{time.Friday, time.Saturday}},
+		ProcessingDays: 2,
+		PickupDays:     Calendar{Holidays: []Date{january(12)}},
+		TripDays:       1,
+	}
+	small, dear := stepped(), stepped()
+	small.MaxAmount = 1000
+	dear.TripCost = rupees("2000")
+	return []Provider{
+		{"slow", stepped(), slow},
+		{"small", small, Schedule{}},
+		{"dear", dear, Schedule{}},
+		{"never", stepped(), Schedule{TripDays: 3_000_000}},
+	}
+}
+
+func TestEveryPartOfAComparisonComesBack(t *testing.T) {
+	want := Comparison{
+		Quotes: []Quote{{
+			Provider:  2,
+			Breakdown: must(WorkForward(providers()[2].Tariff, 1447)),
+			Surplus:   rupees("35"),
+			Timeline:  Timeline{january(8), january(8), january(8), january(8)},
+		}, {
+			Provider:  0,
+			Breakdown: must(WorkForward(stepped(), 1401)),
+			Surplus:   rupees("5"),
+			Timeline:  Timeline{january(10), january(12), january(13), january(14)},
+			DaysLate:  2,
+		}},
+		Unavailable: []Unavailable{{1, BeyondLimits}, {3, NeverArrives}},
+	}
+	if got := must(Compare(schoolFees(), providers())); !reflect.DeepEqual(got, want) {
+		t.Errorf("got %+v", got)
+	}
+}
+
+func TestEachWeekdayClosesItsOwnDay(t *testing.T) {
+	for day := 10; day <= 16; day++ {
+		closed := time.Date(2027, time.January, day, 0, 0, 0, 0, time.UTC).Weekday()
+		schedule := Schedule{PickupDays: Calendar{Weekend: []time.Weekday{closed}}}
+		request := schoolFees()
+		request.Sent = january(day)
+		quote := must(Compare(request, []Provider{{"", stepped(), schedule}})).Quotes[0]
+		if quote.Arrives != january(day+1) {
+			t.Errorf("%v: got %v", closed, quote.Arrives)
+		}
+	}
+}
+
+func TestAnInvalidProviderIsNamed(t *testing.T) {
+	for want, spoil := range map[string]func(*Provider){
+		"valid Rate":     func(p *Provider) { p.Tariff.Rate = Rate{} },
+		"valid Size":     func(p *Provider) { p.Schedule.ProcessingDays = -1 },
+		"valid Date":     func(p *Provider) { p.Schedule.PickupDays.Holidays = []Date{{2027, 2, 29}} },
+		"Weekday":        func(p *Provider) { p.Schedule.PickupDays.Weekend = []time.Weekday{7} },
+		"valid Calendar": func(p *Provider) { p.Schedule.PickupDays.Weekend = []time.Weekday{0, 1, 2, 3, 4, 5, 6} },
+	} {
+		all := providers()
+		spoil(&all[2])
+		_, err := Compare(schoolFees(), all)
+		var invalid *InvalidProvider
+		if !errors.As(err, &invalid) || invalid.Provider != 2 || !strings.Contains(err.Error(), want) {
+			t.Errorf("%s: got %v", want, err)
+		}
+	}
+}
+
+func TestAnInvalidRequestIsAnError(t *testing.T) {
+	for _, request := range []Request{
+		{Sent: january(8), Due: january(12)},
+		{Need: rupees("10000000000.01"), Sent: january(8), Due: january(12)},
+		{Need: rupees("100"), Sent: january(8)},
+	} {
+		if _, err := Compare(request, providers()); err == nil || !strings.HasPrefix(err.Error(), "invalid request") {
+			t.Errorf("%+v: got %v", request, err)
+		}
+	}
+}
+
+func TestCallersDoNotDisturbEachOther(t *testing.T) {
+	shared := providers()
+	want := must(Compare(schoolFees(), shared))
+	_, wantErr := Compare(Request{}, shared)
+	var callers sync.WaitGroup
+	for range 16 {
+		callers.Add(1)
+		go func() {
+			defer callers.Done()
+			for range 200 {
+				if got, err := Compare(schoolFees(), shared); err != nil || !reflect.DeepEqual(got, want) {
+					t.Errorf("got %+v, %v", got, err)
+				}
+				if _, err := Compare(Request{}, shared); err == nil || err.Error() != wantErr.Error() {
+					t.Errorf("got %v", err)
+				}
+			}
+		}()
+	}
+	callers.Wait()
+}

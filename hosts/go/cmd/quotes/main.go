@@ -1,0 +1,86 @@
+// Quotes prints the ways to get a sum of rupees to a family by a certain day, best first.
+package main
+
+import (
+	"bytes"
+	"encoding/json"
+	"errors"
+	"fmt"
+	"io"
+	"os"
+
+	"remit/remit"
+)
+
+func main() {
+	if err := run(os.Args[1:], os.Stdout); err != nil {
+		fmt.Fprintln(os.Stderr, "quotes:", err)
+		os.Exit(1)
+	}
+}
+
+func run(args []string, out io.Writer) error {
+	if len(args) != 4 {
+		return errors.New("usage: quotes PROVIDERS.json RUPEES SEND-DATE DUE-DATE")
+	}
+	providers, providersErr := readProviders(args[0])
+	need, needErr := remit.ParseRupees(args[1])
+	sent, sentErr := remit.ParseDate(args[2])
+	due, dueErr := remit.ParseDate(args[3])
+	if err := errors.Join(providersErr, needErr, sentErr, dueErr); err != nil {
+		return err
+	}
+
+	comparison, err := remit.Compare(remit.Request{Need: need, Sent: sent, Due: due}, providers)
+	if err != nil {
+		return err
+	}
+
+	var page bytes.Buffer
+	fmt.Fprintf(&page, "NPR %v by %v, sent on %v\n", need, due, sent)
+	for i, quote := range comparison.Quotes {
+		fmt.Fprintf(&page, "\n%d. %s\n", i+1, providers[quote.Provider].Name)
+		printQuote(&page, quote)
+	}
+	for _, leftOut := range comparison.Unavailable {
+		fmt.Fprintf(&page, "\nNo quote from %s: %s\n", providers[leftOut.Provider].Name, leftOut.Reason)
+	}
+	_, err = page.WriteTo(out)
+	return err
+}
+
+func readProviders(path string) ([]remit.Provider, error) {
+	file, err := os.Open(path)
+	if err != nil {
+		return nil, err
+	}
+	defer file.Close()
+
+	// A misspelled cost would otherwise count as zero, and leave the family short.
+	decoder := json.NewDecoder(file)
+	decoder.DisallowUnknownFields()
+	var providers []remit.Provider
+	if err := decoder.Decode(&providers); err != nil {
+		return nil, fmt.Errorf("%s: %w", path, err)
+	}
+	if _, err := decoder.Token(); err != io.EOF {
+		return nil, fmt.Errorf("%s: there is more after the list of providers", path)
+	}
+	return providers, nil
+}
+
+func printQuote(page *bytes.Buffer, q remit.Quote) {
+	verdict := "in time"
+	if q.DaysLate == 1 {
+		verdict = "1 DAY LATE"
+	} else if q.DaysLate > 1 {
+		verdict = fmt.Sprintf("%d DAYS LATE", q.DaysLate)
+	}
+	fmt.Fprintf(page, "   Hand over QAR %d. Arrives %v, %s.\n", q.Amount, q.Arrives, verdict)
+	fmt.Fprintf(page, "   QAR %d - %v flat fee - %v percentage fee = QAR %v, at %v\n",
+		q.Amount, q.FlatFee, q.PercentFee, q.Exchanged, q.Rate)
+	fmt.Fprintf(page, "   NPR %v - %v rounding = NPR %v paid out\n", q.Converted, q.Rounding, q.Payout)
+	fmt.Fprintf(page, "   NPR %v - %v pickup fee - %v trip = NPR %v at home (%v over)\n",
+		q.Payout, q.PickupFee, q.TripCost, q.Delivered, q.Surplus)
+	fmt.Fprintf(page, "   Accepted %v, ready %v, collected %v\n", q.Accepted, q.Ready, q.Collected)
+}

@@ -1,0 +1,65 @@
+package remit
+
+import (
+	"testing"
+	"time"
+)
+
+// market makes providers whose fee changes every 100 riyals, and who close on every third day.
+func market(count, bands, holidays int) []Provider {
+	var calendar Calendar
+	for i := range holidays {
+		day := time.Date(2027, time.January, 1+3*i, 0, 0, 0, 0, time.UTC)
+		calendar.Holidays = append(calendar.Holidays, Date{day.Year(), day.Month(), day.Day()})
+	}
+	all := make([]Provider, count)
+	for i := range all {
+		tariff := Tariff{MinAmount: 1, MaxAmount: 10_000_000, Rate: Rate{int64(36_000_000 + i*7919%1_000_000)}}
+		for band := range int64(bands) {
+			fee := Riyals{band % 7 * 500}
+			tariff.Bands = append(tariff.Bands, FeeBand{From: band*100 + 1, To: band*100 + 100, Flat: fee})
+		}
+		all[i] = Provider{"", tariff, Schedule{calendar, int64(i % 10), calendar, 0}}
+	}
+	return all
+}
+
+func TestAMarketFarLargerThanARealOne(t *testing.T) {
+	request := schoolFees()
+	for _, all := range [][]Provider{market(20_000, 20, 50), market(3, 5_000, 100_000)} {
+		start := time.Now()
+		quotes := must(Compare(request, all)).Quotes
+		t.Logf("%d providers took %v", len(all), time.Since(start))
+		if len(quotes) != len(all) {
+			t.Fatalf("got %d quotes", len(quotes))
+		}
+		for i, quote := range quotes {
+			tariff := all[quote.Provider].Tariff
+			if quote.Breakdown != must(WorkForward(tariff, quote.Amount)) ||
+				quote.Delivered.Units() < request.Need.Units() ||
+				must(WorkForward(tariff, quote.Amount-1)).Delivered.Units() >= request.Need.Units() ||
+				i > 0 && quotes[i-1].DaysLate > quote.DaysLate {
+				t.Fatalf("quote %d is %+v", i, quote)
+			}
+		}
+	}
+}
+
+func TestTheLargestSumOverTheLongestTime(t *testing.T) {
+	tariff := Tariff{
+		Bands: []FeeBand{{From: 1, To: 10_000_000}}, MinAmount: 1, MaxAmount: 10_000_000, Rate: must(ParseRate("1000")),
+	}
+	request := Request{Need: rupees("10000000000"), Sent: Date{0, 1, 1}, Due: Date{9999, 12, 31}}
+	schedule := Schedule{ProcessingDays: 3_652_424}
+	quote := must(Compare(request, []Provider{{"", tariff, schedule}})).Quotes[0]
+	if quote.Amount != 10_000_000 || quote.Delivered != request.Need || quote.Arrives != request.Due {
+		t.Errorf("got %+v", quote)
+	}
+}
+
+func BenchmarkFiftyProviders(b *testing.B) {
+	request, all := schoolFees(), market(50, 20, 50)
+	for b.Loop() {
+		must(Compare(request, all))
+	}
+}

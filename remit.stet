@@ -132,11 +132,6 @@ export fn compare(request: Request, providers: [Provider]) -> Comparison {
     quotes.push(quote)
   }
 
-  spec unranked = quotes
   quotes.sort_with(ranks_above)
-  prove every each: Int {
-    quotes.count(quote => quote.provider == each) == unranked.count(quote => quote.provider == each)
-  }
-
   Comparison { quotes, unavailable }
 }

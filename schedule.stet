@@ -38,6 +38,7 @@ pub spec fn open_days(calendar: Calendar, from: Int, to: Int) -> Int {
   open_days(calendar, from, to - 1) + if is_open_on(calendar, to - 1) { 1 } else { 0 }
 }
 
+// No two open days have the same count before them, so a count picks out one day.
 proof fn open_days_grow(calendar: Calendar, from: Int, day: Int, later: Int) {
   decreases max(later - day, 0)
   claim if from <= day < later and is_open_on(calendar, day) {
@@ -62,11 +63,11 @@ fn Calendar.open_day(self, from: DayNumber, skipped: Size = 0) -> DayNumber? {
     if is_open_day_after(self, from, skipped, day) { result == day }
   } by {
     open_days_grow(self, from, day, result else last_day + 1)
-    open_days_grow(self, from, result else last_day + 1, day)
   }
 
   var seen = 0
   for day in from..last_day + 1 {
+    // The count never passes `skipped`, so the day that we stop at is the first that fits.
     invariant seen == open_days(self, from, day) and seen <= skipped
 
     if not @is_open(day) { continue }

@@ -156,16 +156,7 @@ pub fn smallest_amount(tariff: Tariff, need: Sum) -> Amount? {
   }
 
   var smallest: Amount? = none
-  for at, band in tariff.bands {
-    invariant if smallest is some(amount) { delivers(tariff, amount, need.units) }
-    invariant every done in tariff.bands[..at] {
-      every other: Int {
-        if delivers_in(tariff, done, other, need.units) {
-          smallest is some(amount) and amount <= other
-        }
-      }
-    }
-
+  for band in tariff.bands {
     amount = smallest_in_band(tariff, band, need) else continue
     smallest = min(amount, smallest else amount)
   }

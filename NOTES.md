@@ -17,3 +17,14 @@ SPEC.md is a short brief. These are the readings that the library takes until th
 5. An option that arrives late never ranks above one that arrives in time.
 6. The arrival date never counts on a day when the provider or the pickup point is closed.
 7. No provider goes missing: each one gets a quote, or a true reason why it has none.
+
+## Other rules
+- An amount is from 1 to 10,000,000 riyals, a rate is above 0 and at most 1,000, and a sum of rupees is at most 10,000,000,000. These keep the arithmetic within 64 bits. The need has to be above 0, and a percentage fee under 100.
+- A rate has at most 6 decimal places, and money and percentages have 2. Text with more is refused, and never rounded.
+- Fee bands may be in any order and may leave gaps. An amount in a gap can't be sent.
+- A minimum amount, or a threshold where the fee drops, can make a quote deliver well over the need. The quote shows the surplus.
+- A payout limit applies to the cash paid out, before the pickup fee and the trip. A need is never split over several transfers.
+- Working forward refuses an amount that would leave the family with nothing.
+- A due date before the day of sending is allowed, and every quote is then late.
+- The days of a trip are only those of the way home, since the family can set out before the money is ready.
+- One provider with invalid terms fails the whole comparison. The error says which, so that the caller can leave it out and ask again.

@@ -75,6 +75,14 @@ fn make_quote(request: Request, provider: Provider, position: Size) -> Quote fai
   }
 }
 
+// The whole order that README.md gives, as a key whose first part to differ decides. It's written
+// from the dates and the rupees that a caller sees, and shares nothing with `ranks_above`.
+spec fn rank(quote: Quote, due: Date) -> (Int, Int, Int, Int, Int) {
+  arrives = quote.timeline.arrives.day_number()
+  lateness = max(arrives - due.day_number(), 0)
+  (lateness, quote.breakdown.amount, -quote.breakdown.delivered.units, arrives, quote.provider)
+}
+
 // Quotes that are in time come first, cheapest first. Late ones follow, least late first. At the
 // same price, the quote that delivers more wins, and then the one that arrives sooner.
 fn ranks_above(a: Quote, b: Quote) -> Bool {
@@ -116,12 +124,25 @@ export fn compare(request: Request, providers: [Provider]) -> Comparison {
     }
   }
 
+  // No two quotes have the same rank, so this leaves only one order.
+  claim every below in 0..result.quotes.size {
+    every above in 0..below {
+      rank(result.quotes[above], request.due) < rank(result.quotes[below], request.due)
+    }
+  }
+
   var quotes = List<Quote>(), unavailable = List<Unavailable>()
   for position, provider in providers {
     invariant every each: Int {
       quotes.count(quote => quote.provider == each)
           + unavailable.count(left_out => left_out.provider == each)
         == if 0 <= each < position { 1 } else { 0 }
+    }
+
+    // The sort is stable, so quotes that tie stay in this order.
+    invariant every later in 0..quotes.size {
+      quotes[later].provider < position
+        and every earlier in 0..later { quotes[earlier].provider < quotes[later].provider }
     }
 
     quote = make_quote(request, provider, position) catch reason {

@@ -65,3 +65,17 @@ test "at the same price, more rupees win, then an earlier day, then the caller's
   providers = [provider(10, 2), provider(10, 1), provider(10, 3, rate: 40.01), provider(10, 1)]
   expect ranking(providers) == [2, 1, 3, 0]
 }
+
+test "at the same price, the rupees at home decide and not the payout" {
+  better_rate = provider(10, 0, rate: 40.03)
+  far = Provider { ..better_rate, tariff: Tariff { ..better_rate.tariff, trip_cost: 25 } }
+  quotes = compare(school_fees(), [far, provider(10, 0, rate: 40.01)]).quotes
+  expect quotes.map(quote => (quote.provider, quote.breakdown.amount)) == [(1, 1010), (0, 1010)]
+  expect quotes[0].breakdown.payout < quotes[1].breakdown.payout
+}
+
+test "at the same price and rupees, the day at home decides and not an earlier step" {
+  instant = provider(10, 0)
+  far = Provider { ..instant, schedule: Schedule { ..instant.schedule, trip_days: 2 } }
+  expect ranking([far, provider(10, 1)]) == [1, 0]
+}

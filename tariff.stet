@@ -32,6 +32,27 @@ fn are_apart(bands: [FeeBand]) -> Bool {
   }
 }
 
+spec fn covers(band: FeeBand, amount: Int) -> Bool { band.from <= amount <= band.to }
+
+// Bands are refused just when some amount is in two of them.
+pub proof fn only_overlaps_are_refused(bands: [FeeBand]) {
+  claim are_apart(bands) == every i in 0..bands.size {
+    every j in 0..i {
+      every amount: Int { not (covers(bands[i], amount) and covers(bands[j], amount)) }
+    }
+  }
+
+  // If two bands share any amount, they share the later of their first amounts.
+  prove every i in 0..bands.size {
+    every j in 0..i {
+      first = max(bands[i].from, bands[j].from)
+      bands[i].to < bands[j].from
+        or bands[j].to < bands[i].from
+        or (covers(bands[i], first) and covers(bands[j], first))
+    }
+  }
+}
+
 // Where the money goes, in the order that it goes there.
 pub data Breakdown {
   amount: Amount,
@@ -106,12 +127,37 @@ pub spec fn follows(lines: Breakdown, tariff: Tariff) -> Bool {
     }
 }
 
+// What each refusal tells the worker. No two of these hold at once.
+spec fn explains(refusal: Refusal, tariff: Tariff, amount: Int) -> Bool {
+  is_allowed = tariff.min_amount <= amount <= tariff.max_amount
+  match refusal {
+    :below_minimum => amount < tariff.min_amount
+    :above_maximum => amount > tariff.max_amount
+    :no_fee_band => is_allowed and every band in tariff.bands { not covers(band, amount) }
+    :payout_too_large => is_allowed and any band in tariff.bands {
+      covers(band, amount) and is_over_limit(tariff, paid_out(tariff, band, amount))
+    }
+    :nothing_left => is_allowed and any band in tariff.bands {
+      payout = paid_out(tariff, band, amount)
+      covers(band, amount)
+        and not is_over_limit(tariff, payout)
+        and payout <= tariff.pickup_fee.units + tariff.trip_cost.units
+    }
+  }
+}
+
+spec fn is_over_limit(tariff: Tariff, payout: Int) -> Bool {
+  tariff.max_payout is some(limit) and payout > limit.units
+}
+
 // Works forward from an amount to what the family gets.
 export fn work_forward(tariff: Tariff, amount: Amount) -> Breakdown fails Refusal {
   claim succeeds == delivers(tariff, amount, 1)
   claim if succeeds {
     result.amount == amount and follows(result, tariff) and adds_up(result)
   }
+
+  claim if fails refusal { explains(refusal, tariff, amount) }
 
   if amount < tariff.min_amount { fail :below_minimum }
   if amount > tariff.max_amount { fail :above_maximum }

@@ -1,7 +1,12 @@
-// Rules about more than one call. Nothing runs these, and they are here to be proved.
+// Rules about more than one call, and about the harm that a quote must never do. Nothing runs
+// these, and they are here to be proved.
+//
+// They are worded from the worker's side, and use none of the spec functions that the other
+// modules' claims are written in, so that a slip in one of those can't hide here too.
 
+import ./money { Amount }
 import ./remit { Provider, Request, compare }
-import ./tariff { work_forward }
+import ./tariff { Tariff, work_forward }
 
 // Working any quote's amount forward succeeds, and gives exactly the breakdown that was shown.
 pub fn quotes_work_forward(request: Request, providers: [Provider]) -> Bool {
@@ -14,4 +19,43 @@ pub fn quotes_work_forward(request: Request, providers: [Provider]) -> Bool {
   }
 
   true
+}
+
+// A worker who tries amounts for himself never finds that he was overcharged, or wrongly turned
+// away. If one leaves the family with enough, he was quoted no more than that.
+pub proof fn no_better_amount_is_missed(request: Request, providers: [Provider], amount: Amount) {
+  claim every quote in compare(request, providers).quotes {
+    if work_forward(providers[quote.provider].tariff, amount) returns lines {
+      lines.delivered < request.need or quote.breakdown.amount <= amount
+    }
+  }
+
+  claim every left_out in compare(request, providers).unavailable {
+    if work_forward(providers[left_out.provider].tariff, amount) returns lines {
+      lines.delivered < request.need or left_out.reason is :never_arrives
+    }
+  }
+}
+
+// The family is never promised rupees that the provider won't pay, and never loses more to a
+// rounding than it has to.
+pub proof fn rounding_is_fair(tariff: Tariff, amount: Amount) {
+  // The percentage fee is never under its exact value, and is less than a dirham over.
+  claim if work_forward(tariff, amount) returns lines {
+    every band in tariff.bands {
+      if band.from <= amount <= band.to {
+        lines.flat_fee == band.flat
+          and 0 <= lines.percent_fee.units * 100 - amount * band.percent.units < 100
+      }
+    }
+  }
+
+  // The payout is whole steps. The riyals left after the fees buy it, but not one step more.
+  claim if work_forward(tariff, amount) returns lines {
+    dirhams = amount * 100 - lines.flat_fee.units - lines.percent_fee.units
+    step = tariff.payout_step.units
+    lines.payout.units % step == 0
+      and lines.payout.units * 1_000_000 <= dirhams * tariff.rate.units
+      and dirhams * tariff.rate.units < (lines.payout.units + step) * 1_000_000
+  }
 }

@@ -4,8 +4,10 @@
 // They are worded from the worker's side, and use none of the spec functions that the other
 // modules' claims are written in, so that a slip in one of those can't hide here too.
 
+import time { Date }
 import ./money { Amount }
 import ./remit { Provider, Request, compare }
+import ./schedule { Calendar }
 import ./tariff { Tariff, work_forward }
 
 // Working any quote's amount forward succeeds, and gives exactly the breakdown that was shown.
@@ -57,5 +59,44 @@ pub proof fn rounding_is_fair(tariff: Tariff, amount: Amount) {
     lines.payout.units % step == 0
       and lines.payout.units * 1_000_000 <= dirhams * tariff.rate.units
       and dirhams * tariff.rate.units < (lines.payout.units + step) * 1_000_000
+  }
+}
+
+// This names each weekday's number again, since the code and `is_open_on` share Weekday's table.
+spec fn is_closed(calendar: Calendar, date: Date) -> Bool {
+  calendar.holidays.has(date) or any day in calendar.weekend {
+    date.weekday() == match day {
+      :monday => 1
+      :tuesday => 2
+      :wednesday => 3
+      :thursday => 4
+      :friday => 5
+      :saturday => 6
+      :sunday => 7
+    }
+  }
+}
+
+// Nobody is sent to an office that is closed, or told that money is in time when it isn't.
+pub proof fn dates_can_be_trusted(request: Request, providers: [Provider]) {
+  claim every quote in compare(request, providers).quotes {
+    schedule = providers[quote.provider].schedule
+    not is_closed(schedule.business_days, quote.timeline.accepted)
+      and not is_closed(schedule.business_days, quote.timeline.ready)
+      and not is_closed(schedule.pickup_days, quote.timeline.collected)
+  }
+
+  // No step comes before the one that it waits for, or takes fewer days than the schedule gives.
+  claim every quote in compare(request, providers).quotes {
+    schedule = providers[quote.provider].schedule
+    dates = quote.timeline
+    request.sent <= dates.accepted
+      and dates.accepted.day_number() + schedule.processing_days <= dates.ready.day_number()
+      and dates.ready <= dates.collected
+      and dates.collected.day_number() + schedule.trip_days <= dates.arrives.day_number()
+  }
+
+  claim every quote in compare(request, providers).quotes {
+    (quote.days_late == 0) == (quote.timeline.arrives <= request.due)
   }
 }

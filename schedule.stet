@@ -33,6 +33,7 @@ pub spec fn is_open_on(calendar: Calendar, day: Int) -> Bool {
 // How many of the days in `from..to` are open.
 pub spec fn open_days(calendar: Calendar, from: Int, to: Int) -> Int {
   decreases max(to - from, 0)
+  claim result <= max(to - from, 0)
 
   if to <= from { return 0 }
   open_days(calendar, from, to - 1) + if is_open_on(calendar, to - 1) { 1 } else { 0 }

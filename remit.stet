@@ -99,6 +99,7 @@ pub data Comparison { quotes: List<Quote>, unavailable: List<Unavailable> }
 
 // Ranks a quote from each provider that can deliver the need, and says why the others can't.
 export fn compare(request: Request, providers: [Provider]) -> Comparison {
+  claim terminates
   claim every quote in result.quotes {
     quote.provider < providers.size and is_right(quote, request, providers[quote.provider])
   }

@@ -152,6 +152,7 @@ spec fn is_over_limit(tariff: Tariff, payout: Int) -> Bool {
 
 // Works forward from an amount to what the family gets.
 export fn work_forward(tariff: Tariff, amount: Amount) -> Breakdown fails Refusal {
+  claim terminates
   claim succeeds == delivers(tariff, amount, 1)
   claim if succeeds {
     result.amount == amount and follows(result, tariff) and adds_up(result)

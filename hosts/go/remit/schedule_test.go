@@ -1,0 +1,61 @@
+package remit
+
+import (
+	"testing"
+	"time"
+)
+
+func (d Date) midnight() time.Time { return time.Date(d.Year, d.Month, d.Day, 0, 0, 0, 0, time.UTC) }
+
+func (d Date) plus(days int) Date {
+	t := d.midnight().AddDate(0, 0, days)
+	return Date{t.Year(), t.Month(), t.Day()}
+}
+
+// quoteFor returns the one quote for the school fees, if they are sent on 8 January by this schedule.
+func quoteFor(schedule Schedule) Quote {
+	return must(Compare(schoolFees(), []Provider{{"", stepped(), schedule}})).Quotes[0]
+}
+
+func TestAHolidayOfTheProvidersOwnCanMakeAQuoteLate(t *testing.T) {
+	schedule := Schedule{ProcessingDays: 4}
+	if quote := quoteFor(schedule); quote.Arrives != january(12) || quote.DaysLate != 0 {
+		t.Errorf("with no holiday, got %+v", quote)
+	}
+	schedule.BusinessDays.Holidays = []Date{january(10)}
+	if quote := quoteFor(schedule); quote.Arrives != january(13) || quote.DaysLate != 1 {
+		t.Errorf("with a holiday, got %+v", quote)
+	}
+}
+
+// Each office is closed for one unbroken run of days, so any holiday that is lost on the way to the
+// library opens it early.
+func TestEveryHolidayOfBothCalendarsCounts(t *testing.T) {
+	// These are out of order. No count below is a multiple of 7, so every day is there once.
+	run := func(first Date, count int) (calendar Calendar) {
+		for i := range count {
+			calendar.Holidays = append(calendar.Holidays, first.plus((i*7+2)%count))
+		}
+		return calendar
+	}
+	for _, count := range []int{1, 2, 3, 10, 1200} {
+		opens := january(8).plus(count)
+		collected := opens.plus(count)
+		schedule := Schedule{BusinessDays: run(january(8), count), PickupDays: run(opens, count)}
+		if got := quoteFor(schedule).Timeline; got != (Timeline{opens, opens, collected, collected}) {
+			t.Errorf("%d holidays: got %+v", count, got)
+		}
+	}
+}
+
+func TestEveryWeekendDayOfBothCalendarsCounts(t *testing.T) {
+	// The provider opens only on Thursdays, and the pickup point on Wednesdays. Repeats are allowed.
+	schedule := Schedule{
+		BusinessDays:   Calendar{Weekend: []time.Weekday{5, 5, 0, 0, 2, 2, 6, 1, 3}},
+		ProcessingDays: 1,
+		PickupDays:     Calendar{Weekend: []time.Weekday{2, 1, 0, 6, 5, 4}},
+	}
+	if got := quoteFor(schedule).Timeline; got != (Timeline{january(14), january(21), january(27), january(27)}) {
+		t.Errorf("got %+v", got)
+	}
+}

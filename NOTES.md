@@ -19,7 +19,7 @@ SPEC.md is a short brief. These are the readings that the library takes until th
 7. No provider goes missing: each one gets a quote, or a true reason why it has none.
 
 ## Other rules
-- An amount is from 1 to 10,000,000 riyals, a rate is above 0 and at most 1,000, and a sum of rupees is at most 10,000,000,000. These keep the arithmetic within 64 bits. The need has to be above 0, and a percentage fee under 100.
+- An amount is from 1 to 10,000,000 riyals, a rate is above 0 and at most 1,000, and a sum of rupees is at most 10,000,000,000. These keep the arithmetic within 64 bits. A flat fee is at most 10,000,000 riyals too, and a count of days is from 0 to 2^56. The need and a payout limit have to be above 0, and a percentage fee under 100.
 - A rate has at most 6 decimal places, and money and percentages have 2. Text with more is refused, and never rounded.
 - Fee bands may be in any order and may leave gaps. An amount in a gap can't be sent.
 - A minimum amount, or a threshold where the fee drops, can make a quote deliver well over the need. The quote shows the surplus.

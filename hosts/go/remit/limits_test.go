@@ -1,0 +1,124 @@
+package remit
+
+import (
+	"errors"
+	"strings"
+	"testing"
+	"time"
+)
+
+// The proofs are about valid input, so they can't notice a range that has shrunk, or a wrapper that
+// makes an invalid number fit. The ends here are NOTES.md's, in units of the last decimal place.
+func TestEachRangeHasItsOwnEndsAndNoMore(t *testing.T) {
+	const mostRiyals, mostPaisa = 10_000_000, 1_000_000_000_000
+	for _, c := range []struct {
+		name      string
+		low, high int64
+		set       func(*Provider, int64)
+	}{
+		{"From", 1, mostRiyals, func(p *Provider, n int64) { p.Tariff.Bands[0].From = n }},
+		{"To", 1, mostRiyals, func(p *Provider, n int64) { p.Tariff.Bands[0].To = n }},
+		{"Flat", 0, mostRiyals * 100, func(p *Provider, n int64) { p.Tariff.Bands[0].Flat.units = n }},
+		{"Percent", 0, 9999, func(p *Provider, n int64) { p.Tariff.Bands[0].Percent.units = n }},
+		{"MinAmount", 1, mostRiyals, func(p *Provider, n int64) { p.Tariff.MinAmount = n }},
+		{"MaxAmount", 1, mostRiyals, func(p *Provider, n int64) { p.Tariff.MaxAmount = n }},
+		{"Rate", 1, 1_000_000_000, func(p *Provider, n int64) { p.Tariff.Rate.units = n }},
+		{"PayoutStep", 0, mostPaisa, func(p *Provider, n int64) { p.Tariff.PayoutStep.units = n }},
+		{"MaxPayout", 1, mostPaisa, func(p *Provider, n int64) { p.Tariff.MaxPayout = &Rupees{n} }},
+		{"PickupFee", 0, mostPaisa, func(p *Provider, n int64) { p.Tariff.PickupFee.units = n }},
+		{"TripCost", 0, mostPaisa, func(p *Provider, n int64) { p.Tariff.TripCost.units = n }},
+		{"ProcessingDays", 0, 1 << 56, func(p *Provider, n int64) { p.Schedule.ProcessingDays = n }},
+		{"TripDays", 0, 1 << 56, func(p *Provider, n int64) { p.Schedule.TripDays = n }},
+	} {
+		for n, isValid := range map[int64]bool{c.low - 1: false, c.low: true, c.high: true, c.high + 1: false} {
+			provider := Provider{Tariff: unlimited()}
+			c.set(&provider, n)
+			_, err := Compare(schoolFees(), []Provider{provider})
+			var invalid *InvalidProvider
+			if isValid && err != nil || !isValid && !errors.As(err, &invalid) {
+				t.Errorf("%s of %d: got %v", c.name, n, err)
+			}
+		}
+	}
+}
+
+func unlimited() Tariff {
+	return Tariff{Bands: []FeeBand{{From: 1, To: 10_000_000}}, MinAmount: 1, MaxAmount: 10_000_000, Rate: Rate{40_000_000}}
+}
+
+// Each sum of rupees here is too many paisa for 32 bits.
+func TestLargeCostsAreCarriedWhole(t *testing.T) {
+	tariff := unlimited()
+	tariff.Bands[0].Flat = riyals("4000000.01")
+	tariff.Rate, tariff.PayoutStep = must(ParseRate("999.999999")), rupees("700000000.07")
+	tariff.PickupFee, tariff.TripCost = rupees("50000000.03"), rupees("60000000.05")
+	limit := rupees("5600000000.56")
+	tariff.MaxPayout = &limit
+	request := schoolFees()
+	request.Need = rupees("5000000000")
+	want := must(plainForward(tariff, 9_600_001))
+	quote := must(Compare(request, []Provider{{Tariff: tariff}})).Quotes[0]
+	if quote.Breakdown != want || quote.Payout != limit || quote.Surplus != rupees("490000000.48") {
+		t.Errorf("got %+v", quote)
+	}
+}
+
+func TestAnAmountOutOfRangeIsAnErrorAndNotARefusal(t *testing.T) {
+	for _, amount := range []int64{-1, 0, 10_000_001, 1<<32 + 1000} {
+		var refusal Refusal
+		if _, err := WorkForward(unlimited(), amount); err == nil || errors.As(err, &refusal) {
+			t.Errorf("%d: got %v", amount, err)
+		}
+	}
+}
+
+// Go's time package would move most of these to a day nearby.
+func TestADateThatDoesNotExistIsAnErrorWhereverItIs(t *testing.T) {
+	for _, date := range []Date{{}, {2027, 2, 29}, {2100, 2, 29}, {2027, 4, 31}, {2027, 13, 1}, {2027, 1, 0}, {-1, 1, 1}, {10_000, 1, 1}} {
+		closed := Calendar{Holidays: []Date{january(1), january(2), date}}
+		sent, due := schoolFees(), schoolFees()
+		sent.Sent, due.Due = date, date
+		for _, c := range []struct {
+			request  Request
+			schedule Schedule
+			want     string
+		}{
+			{sent, Schedule{}, "invalid request"},
+			{due, Schedule{}, "invalid request"},
+			{schoolFees(), Schedule{BusinessDays: closed}, "invalid provider"},
+			{schoolFees(), Schedule{PickupDays: closed}, "invalid provider"},
+		} {
+			_, err := Compare(c.request, []Provider{{"", stepped(), c.schedule}})
+			if err == nil || !strings.HasPrefix(err.Error(), c.want) {
+				t.Errorf("%+v: got %v", c, err)
+			}
+		}
+	}
+}
+
+func TestAnInvalidProviderIsFoundAnywhereAndCanBeLeftOut(t *testing.T) {
+	for at := range providers() {
+		for _, weekend := range [][]time.Weekday{{-1, time.Friday}, {6, 5, 4, 3, 2, 1, 0}} {
+			all := providers()
+			all[at].Schedule.BusinessDays.Weekend = weekend
+			_, err := Compare(schoolFees(), all)
+			var invalid *InvalidProvider
+			if !errors.As(err, &invalid) || invalid.Provider != at || invalid.Name != all[at].Name {
+				t.Fatalf("%v in provider %d: got %v", weekend, at, err)
+			}
+			rest := must(Compare(schoolFees(), append(all[:at], all[at+1:]...)))
+			if len(rest.Quotes)+len(rest.Unavailable) != len(all)-1 {
+				t.Errorf("without provider %d: got %+v", at, rest)
+			}
+		}
+	}
+}
+
+func TestEveryBandOfALongListCounts(t *testing.T) {
+	tariff := market(1, 300, 0)[0].Tariff
+	for _, band := range tariff.Bands {
+		if got, err := WorkForward(tariff, band.To); err != nil || got.FlatFee != band.Flat {
+			t.Errorf("%+v: got %+v, %v", band, got, err)
+		}
+	}
+}

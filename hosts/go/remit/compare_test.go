@@ -117,3 +117,45 @@ func TestCallersDoNotDisturbEachOther(t *testing.T) {
 	}
 	callers.Wait()
 }
+
+// Callers who all ask the same thing would get the right answer even if it were someone else's.
+func TestEachCallerGetsItsOwnAnswerAndItsOwnError(t *testing.T) {
+	spoilers := []func(*Provider){
+		func(p *Provider) { p.Tariff.Rate = Rate{} },
+		func(p *Provider) { p.Tariff.MinAmount = 5001 },
+		func(p *Provider) { p.Schedule.TripDays = -1 },
+		func(p *Provider) { p.Schedule.PickupDays.Weekend = []time.Weekday{7} },
+	}
+	start := make(chan struct{})
+	var callers sync.WaitGroup
+	for i := range 16 {
+		request, valid, invalid := schoolFees(), providers()[:3], providers()
+		request.Need.units += int64(i) * 10_000
+		valid[0].Schedule.BusinessDays.Holidays = []Date{january(8 + i)}
+		spoilers[i%len(spoilers)](&invalid[i/len(spoilers)])
+		want := plainCompare(request, valid)
+		lines := want.Quotes[0].Breakdown
+		_, wantErr := Compare(request, invalid)
+
+		callers.Add(1)
+		go func() {
+			defer callers.Done()
+			<-start
+			for range 200 {
+				// The answer has to outlast the calls that follow it.
+				got, err := Compare(request, valid)
+				if _, err := Compare(request, invalid); err == nil || err.Error() != wantErr.Error() {
+					t.Errorf("caller %d: got %v, want %v", i, err, wantErr)
+				}
+				if got, err := WorkForward(valid[want.Quotes[0].Provider].Tariff, lines.Amount); err != nil || got != lines {
+					t.Errorf("caller %d: got %+v, %v", i, got, err)
+				}
+				if err != nil || !reflect.DeepEqual(got, want) {
+					t.Errorf("caller %d: got %+v, %v", i, got, err)
+				}
+			}
+		}()
+	}
+	close(start)
+	callers.Wait()
+}

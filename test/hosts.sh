@@ -1,5 +1,5 @@
 #!/bin/sh
-# Builds the library for Go, and runs the Go tests. It runs in the package's folder.
+# Builds the library for Go, and runs the Go tests and the small caller. It runs in the package's folder.
 set -e
 
 stet build remit.stet --lib c -o hosts/go/remit/lib
@@ -8,3 +8,16 @@ go vet ./...
 
 # This experiment has Go check every pointer that is passed to the library.
 GOEXPERIMENT=cgocheck2 go test -count=1 ./...
+
+# The Go tests call the small caller's `run`. This is the built program, with its exit codes.
+scratch=$(mktemp -d)
+trap 'rm -r "$scratch"' EXIT
+go build -buildvcs=false -o "$scratch/quotes" ./cmd/quotes
+"$scratch/quotes" providers.json 50000 2027-01-07 2027-01-10 >"$scratch/out"
+diff cmd/quotes/testdata/school_fees.txt "$scratch/out"
+
+status=0
+"$scratch/quotes" providers.json 0 2027-01-07 2027-01-10 >"$scratch/out" 2>"$scratch/errors" || status=$?
+test "$status" = 1
+test ! -s "$scratch/out"
+grep -q '^quotes: invalid request' "$scratch/errors"

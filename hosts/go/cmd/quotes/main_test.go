@@ -7,6 +7,14 @@ import (
 	"testing"
 )
 
+func fileOf(t *testing.T, providers string) string {
+	path := filepath.Join(t.TempDir(), "providers.json")
+	if err := os.WriteFile(path, []byte(providers), 0o600); err != nil {
+		t.Fatal(err)
+	}
+	return path
+}
+
 func TestTheCheapestOptionIsLastBecauseItIsLate(t *testing.T) {
 	want, err := os.ReadFile("testdata/school_fees.txt")
 	if err != nil {
@@ -16,6 +24,75 @@ func TestTheCheapestOptionIsLastBecauseItIsLate(t *testing.T) {
 	err = run([]string{"../../providers.json", "50000", "2027-01-07", "2027-01-10"}, &out)
 	if err != nil || out.String() != string(want) {
 		t.Errorf("got %v and\n%s", err, &out)
+	}
+}
+
+// No two of this provider's figures or dates are the same, so none can be printed in another's place.
+// Sent on Friday 8 January, its money is home on the 16th.
+const distinct = `{
+	"Name": "Distinct",
+	"Tariff": {
+		"Bands": [{"From": 1, "To": 5000, "Flat": 20, "Percent": 0.25}],
+		"MinAmount": 50, "MaxAmount": 5000, "Rate": 36.5425, "PayoutStep": 10, "PickupFee": 100, "TripCost": 350
+	},
+	"Schedule": {
+		"BusinessDays": {"Weekend": [5, 6], "Holidays": ["2027-01-11"]}, "ProcessingDays": 1,
+		"PickupDays": {"Holidays": ["2027-01-20", "2027-01-13", "2027-01-12"]}, "TripDays": 2
+	}
+}`
+
+func TestEachFigureAndReasonIsPrintedInItsOwnPlace(t *testing.T) {
+	providers := `[
+		{"Name": "No bands", "Tariff": {"MinAmount": 1, "MaxAmount": 5000, "Rate": 36}},
+		` + distinct + `,
+		{"Name": "Too far", "Schedule": {"TripDays": 3000000},
+			"Tariff": {"Bands": [{"From": 1, "To": 5000}], "MinAmount": 1, "MaxAmount": 5000, "Rate": 36}}
+	]`
+	want := `NPR 49875.50 by 2027-01-15, sent on 2027-01-08
+
+1. Distinct
+   Hand over QAR 1401. Arrives 2027-01-16, 1 DAY LATE.
+   QAR 1401 - 20.00 flat fee - 3.51 percentage fee = QAR 1377.49, at 36.542500
+   NPR 50336.92 - 6.92 rounding = NPR 50330.00 paid out
+   NPR 50330.00 - 100.00 pickup fee - 350.00 trip = NPR 49880.00 at home (4.50 over)
+   Accepted 2027-01-10, ready 2027-01-12, collected 2027-01-14
+
+No quote from No bands: no amount within its limits delivers enough
+
+No quote from Too far: the money wouldn't arrive by the year 9999
+`
+	var out strings.Builder
+	err := run([]string{fileOf(t, providers), "49875.5", "2027-01-08", "2027-01-15"}, &out)
+	if err != nil || out.String() != want {
+		t.Errorf("got %v and\n%s", err, &out)
+	}
+}
+
+func TestAQuoteIsCalledInTimeOnlyUpToItsDueDate(t *testing.T) {
+	path := fileOf(t, "["+distinct+"]")
+	for due, verdict := range map[string]string{
+		"2027-01-17": "in time",
+		"2027-01-16": "in time",
+		"2027-01-15": "1 DAY LATE",
+		"2027-01-14": "2 DAYS LATE",
+		"2026-01-16": "365 DAYS LATE",
+	} {
+		var out strings.Builder
+		err := run([]string{path, "50000", "2027-01-08", due}, &out)
+		if err != nil || !strings.Contains(out.String(), "Arrives 2027-01-16, "+verdict+".\n") {
+			t.Errorf("due on %s: got %v and\n%s", due, err, &out)
+		}
+	}
+}
+
+func TestEveryProviderOfALongFileIsPrinted(t *testing.T) {
+	providers := "[" + strings.Repeat(distinct+",", 299) + distinct + "]"
+	for need, each := range map[string]string{"50000": ". Distinct\n", "5000000": "No quote from Distinct:"} {
+		var out strings.Builder
+		err := run([]string{fileOf(t, providers), need, "2027-01-08", "2027-01-15"}, &out)
+		if got := strings.Count(out.String(), each); err != nil || got != 300 {
+			t.Errorf("%s rupees: got %v and %d providers", need, err, got)
+		}
 	}
 }
 
@@ -29,14 +106,25 @@ func TestBadInputPrintsNoQuotes(t *testing.T) {
 		{`[{"Tariff": {"Rate": 36.1234567}}]`, "50000", "2027-01-10", "more than 6 decimal places"},
 		{`[{"Name": "Blank"}]`, "50000", "2027-01-10", `invalid provider 0 ("Blank")`},
 	} {
-		path := filepath.Join(t.TempDir(), "providers.json")
-		if err := os.WriteFile(path, []byte(c.providers), 0o600); err != nil {
-			t.Fatal(err)
-		}
 		var out strings.Builder
-		err := run([]string{path, c.need, "2027-01-07", c.due}, &out)
+		err := run([]string{fileOf(t, c.providers), c.need, "2027-01-07", c.due}, &out)
 		if err == nil || !strings.Contains(err.Error(), c.want) || out.Len() > 0 {
 			t.Errorf("%+v: got %v and %q", c, err, &out)
+		}
+	}
+}
+
+func TestABadCommandLinePrintsNoQuotes(t *testing.T) {
+	path := fileOf(t, "["+distinct+"]")
+	for want, args := range map[string][]string{
+		"usage: quotes":  {path, "50000", "2027-01-08"},
+		"SEND-DATE":      {path, "50", "000", "2027-01-08", "2027-01-15"},
+		"isn't a date":   {path, "50000", "08-01-2027", "2027-01-15"},
+		"not-there.json": {"not-there.json", "50000", "2027-01-08", "2027-01-15"},
+	} {
+		var out strings.Builder
+		if err := run(args, &out); err == nil || !strings.Contains(err.Error(), want) || out.Len() > 0 {
+			t.Errorf("%q: got %v and %q", args, err, &out)
 		}
 	}
 }

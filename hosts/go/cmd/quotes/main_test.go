@@ -103,6 +103,10 @@ func TestBadInputPrintsNoQuotes(t *testing.T) {
 		{`[]`, "50000", "2027-02-30", "isn't a date"},
 		{`[] []`, "50000", "2027-01-10", "more after the list"},
 		{`[{"Tariff": {"TripCosts": 350}}]`, "50000", "2027-01-10", `unknown field "TripCosts"`},
+		{`[{"Tariff": {"TripCost": 350, "tripcost": 0}}]`, "50000", "2027-01-10", `"tripcost" is given twice`},
+		{`[{"Schedule": {"TripDays": 2}, "Name": "A", "Schedule": {}}]`, "50000", "2027-01-10", `"Schedule" is given twice`},
+		{`[{}, {"Schedule": {"PickupDays": {"Holidays": ["2027-01-07"], "Holidays": ["2027-10-10"]}}}]`,
+			"50000", "2027-01-10", `"Holidays" is given twice`},
 		{`[{"Tariff": {"Rate": 36.1234567}}]`, "50000", "2027-01-10", "more than 6 decimal places"},
 		{`[{"Name": "Blank"}]`, "50000", "2027-01-10", `invalid provider 0 ("Blank")`},
 	} {

@@ -61,6 +61,11 @@ func TestLargeCostsAreCarriedWhole(t *testing.T) {
 	if quote.Breakdown != want || quote.Payout != limit || quote.Surplus != rupees("490000000.48") {
 		t.Errorf("got %+v", quote)
 	}
+
+	// With one riyal less, nearly a whole step is lost in rounding.
+	if got := must(WorkForward(tariff, 9_600_000)); got != must(plainForward(tariff, 9_600_000)) {
+		t.Errorf("got %+v", got)
+	}
 }
 
 func TestAnAmountOutOfRangeIsAnErrorAndNotARefusal(t *testing.T) {

@@ -1,6 +1,7 @@
 package remit
 
 import (
+	"reflect"
 	"testing"
 	"time"
 )
@@ -61,5 +62,15 @@ func BenchmarkFiftyProviders(b *testing.B) {
 	request, all := schoolFees(), market(50, 20, 50)
 	for b.Loop() {
 		must(Compare(request, all))
+	}
+}
+
+func TestEachProviderOfALargeMarketIsListedOnce(t *testing.T) {
+	all := market(1000, 20, 0)
+	for i := 0; i < len(all); i += 2 {
+		all[i].Tariff.MaxAmount = 100
+	}
+	if got := must(Compare(schoolFees(), all)); !reflect.DeepEqual(got, plainCompare(schoolFees(), all)) {
+		t.Errorf("got %d quotes, and %+v", len(got.Quotes), got.Unavailable)
 	}
 }

@@ -73,3 +73,15 @@ func TestAnInvalidTariffIsAnError(t *testing.T) {
 		}
 	}
 }
+
+func TestEachRefusalSaysWhatIsWrong(t *testing.T) {
+	for refusal, want := range map[Refusal]string{
+		BelowMinimum: "below the provider's minimum", AboveMaximum: "above the provider's maximum",
+		NoFeeBand: "none of the provider's fee bands", PayoutTooLarge: "more than the agent may pay",
+		NothingLeft: "leave nothing",
+	} {
+		if !strings.Contains(refusal.Error(), want) {
+			t.Errorf("%s: got %v", want, refusal)
+		}
+	}
+}

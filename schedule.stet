@@ -63,6 +63,7 @@ fn Calendar.open_day(self, from: DayNumber, skipped: Size = 0) -> DayNumber? {
   claim every day: DayNumber {
     if is_open_day_after(self, from, skipped, day) { result == day }
   } by {
+    // A day before the one returned has too few open days behind it, and a later one too many.
     open_days_grow(self, from, day, result else last_day + 1)
   }
 

@@ -65,14 +65,24 @@ For every valid request and list of providers:
 - A quote leaves the family with at least the rupees asked for, and is within the provider's bands and limits.
 - No smaller whole amount would do through that provider.
 - Working a quote's amount forward gives exactly the breakdown shown. Each line follows the provider's terms, no deduction is negative, and the lines add up.
-- Each date is the first that the provider's and the pickup point's calendars allow.
-- A late quote never ranks above one that is in time, and those in time go from cheapest to dearest.
+- Rounding adds less than a dirham to the percentage fee. The payout is the most whole payout steps that the riyals left will buy.
+- Each date is the first that the provider's and the pickup point's calendars allow. Money is never accepted, ready or collected on a day when that office is closed.
+- A quote is marked in time just when it arrives by the due date, and otherwise has the right count of days late.
+- The quotes are in exactly the order given under Ranking, with every tie-break. So a late quote never ranks above one that is in time.
 - Each provider appears once, with a quote or with a true reason for having none.
-- The library doesn't panic or overflow, as long as memory lasts.
+- Working forward refuses an amount only if it can't be sent or would leave nothing, and the reason that it gives is true.
+- Every call ends, and the library doesn't panic or overflow, as long as memory lasts. How long a call takes isn't proved.
 
-**Checked on every call:** the inputs' ranges, that dates exist, that fee bands don't overlap, and that each calendar opens on some weekday. Invalid input is an error in Go.
+**Where the proofs stop.** They cover the Stet library, from the values that it receives to those that it returns, and take Stet's standard library as given. They say nothing about any Go code. Nothing can check that the rates and holidays you supply are current.
 
-**Only tested:** the order among late quotes, the tie-breaks, which refusal `WorkForward` gives, and all of the Go code, including reading numbers and carrying values to and from the library. Nothing can check that the rates and holidays you supply are current.
+**Checked on every call:** the inputs' ranges, that dates exist, that fee bands don't overlap, and that each calendar opens on some weekday. Invalid input is an error in Go. The check on bands is proved to refuse them just when some amount is in two. That the other checks draw their lines in the right places is only tested.
+
+**Only tested:** all of the Go code.
+- Carrying values to and from the library. `Compare` and `WorkForward` are checked against a slow, plain version in Go, on 2,000 generated markets and 200 generated tariffs. Other tests have long lists of holidays, bands and providers, both ends of each range, and many callers at once.
+- Reading and writing numbers, dates and JSON, and naming the provider whose terms are invalid.
+- What the small caller reads and prints, including whether it calls a quote in time.
+
+That the Go package frees each call's memory was measured by hand, and no test checks it.
 
 ## Where things are
 | File | What it has |
@@ -80,8 +90,8 @@ For every valid request and list of providers:
 | remit.stet | Quotes and their ranking |
 | tariff.stet, money.stet | Fees, rates and rounding, forward and backward |
 | schedule.stet | Business days and the arrival date |
-| proved.stet | The proof that a quote works forward |
-| hosts/go/remit/ | The Go package |
+| proved.stet | Proofs that a quote works forward, and of the harm that it never does |
+| hosts/go/remit/ | The Go package. Its plain version is in model_test.go |
 | hosts/go/cmd/quotes/ | The small caller |
-| test/hosts.sh | Builds the library and runs the Go tests |
+| test/hosts.sh | Builds the library and runs the Go tests and the small caller |
 | NOTES.md | Open questions, and rules that aren't given here |

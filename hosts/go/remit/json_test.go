@@ -4,6 +4,7 @@ import (
 	"encoding/json"
 	"math/rand/v2"
 	"reflect"
+	"strings"
 	"testing"
 )
 
@@ -24,6 +25,20 @@ func TestProvidersAreReadBackFromJSONUnchanged(t *testing.T) {
 		var got []Provider
 		if err := json.Unmarshal(must(json.Marshal(want)), &got); err != nil || !reflect.DeepEqual(got, want) {
 			t.Fatalf("seed %d: got %+v, %v", seed, got, err)
+		}
+	}
+}
+
+func TestACostOrAHolidayIsNotDroppedInReading(t *testing.T) {
+	for text, want := range map[string]string{
+		`{"Tariff": {"trip_cost": 350}}`:               `unknown field "trip_cost"`,
+		`{"Tariff": {"TripCost": 350, "TripCost": 0}}`: `"TripCost" is given twice`,
+
+		`{"Schedule": {"PickupDays": {"Holidays": ["2027-01-07"], "Holidays": ["2027-10-10"]}}}`: `"Holidays" is given twice`,
+	} {
+		var provider Provider
+		if err := json.Unmarshal([]byte(text), &provider); err == nil || !strings.Contains(err.Error(), want) {
+			t.Errorf("%s: got %v", text, err)
 		}
 	}
 }

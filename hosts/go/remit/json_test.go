@@ -2,6 +2,7 @@ package remit
 
 import (
 	"encoding/json"
+	"fmt"
 	"math/rand/v2"
 	"reflect"
 	"strings"
@@ -41,4 +42,90 @@ func TestACostOrAHolidayIsNotDroppedInReading(t *testing.T) {
 			t.Errorf("%s: got %v", text, err)
 		}
 	}
+}
+
+// eachOfTheTerms calls try with generated providers, and with each part of them that is written as
+// a JSON object, since a service may read a tariff or a calendar by itself.
+func eachOfTheTerms(try func(terms any, text string)) {
+	var visit func(value reflect.Value)
+	visit = func(value reflect.Value) {
+		switch text := string(must(json.Marshal(value.Interface()))); text[0] {
+		case '{':
+			try(value.Interface(), text)
+			for i := range value.NumField() {
+				visit(value.Field(i))
+			}
+		case '[':
+			for i := range value.Len() {
+				visit(value.Index(i))
+			}
+		}
+	}
+	for seed := range uint64(20) {
+		r := rand.New(rand.NewPCG(seed, 0))
+		schedule := Schedule{randomCalendar(r, january(7)), r.Int64N(5), randomCalendar(r, january(7)), r.Int64N(4)}
+		visit(reflect.ValueOf(Provider{fmt.Sprint("provider ", seed), randomTariff(r), schedule}))
+	}
+}
+
+// A span is where one value is in some JSON. It has no name if it's an item of a list.
+type span struct {
+	name       string
+	start, end int
+}
+
+// spansIn finds every value inside text, at any depth.
+func spansIn(text string) (spans []span) {
+	decoder := json.NewDecoder(strings.NewReader(text))
+	opening := must(decoder.Token())
+	for decoder.More() {
+		var name string
+		if opening == json.Delim('{') {
+			name = must(decoder.Token()).(string)
+		}
+		var value json.RawMessage
+		must(0, decoder.Decode(&value))
+		end := int(decoder.InputOffset())
+		start := end - len(value)
+		spans = append(spans, span{name, start, end})
+		for _, inner := range spansIn(string(value)) {
+			spans = append(spans, span{inner.name, start + inner.start, start + inner.end})
+		}
+	}
+	return spans
+}
+
+// readLike reads text into a new value that has the same type as terms.
+func readLike(terms any, text string) (any, error) {
+	read := reflect.New(reflect.TypeOf(terms))
+	err := json.Unmarshal([]byte(text), read.Interface())
+	return read.Elem().Interface(), err
+}
+
+func TestEachFieldThatIsGivenIsEitherUsedOrRefused(t *testing.T) {
+	eachOfTheTerms(func(terms any, text string) {
+		for _, field := range spansIn(text) {
+			if field.name == "" {
+				continue
+			}
+			rewritten := func(names ...string) string {
+				var fields []string
+				for _, name := range names {
+					fields = append(fields, `"`+name+`":`+text[field.start:field.end])
+				}
+				return text[:field.start-len(`"`+field.name+`":`)] + strings.Join(fields, ",") + text[field.end:]
+			}
+			name, lower := field.name, strings.ToLower(field.name)
+			for _, clear := range []string{rewritten(name), rewritten(lower)} {
+				if got, err := readLike(terms, clear); err != nil || !reflect.DeepEqual(got, terms) {
+					t.Fatalf("%s: got %+v, %v", clear, got, err)
+				}
+			}
+			for _, unclear := range []string{rewritten(name + "s"), rewritten(name, name), rewritten(lower, name)} {
+				if _, err := readLike(terms, unclear); err == nil {
+					t.Fatalf("a %T was read with %s misspelled or repeated: %s", terms, name, unclear)
+				}
+			}
+		}
+	})
 }

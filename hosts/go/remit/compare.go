@@ -16,6 +16,9 @@ type Request struct {
 }
 
 // Provider is one way to send the money. List a firm that has several once for each.
+//
+// Reading one from JSON fails for a field that it doesn't have. So to keep data of your own with it,
+// make it a named field of your struct, and don't embed it.
 type Provider struct {
 	Name     string // Only for the caller's own use.
 	Tariff   Tariff

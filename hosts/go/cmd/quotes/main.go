@@ -8,8 +8,6 @@ import (
 	"fmt"
 	"io"
 	"os"
-	"slices"
-	"strings"
 
 	"remit/remit"
 )
@@ -57,9 +55,7 @@ func readProviders(path string) ([]remit.Provider, error) {
 		return nil, err
 	}
 
-	// A misspelled cost would otherwise count as zero, and leave the family short.
 	decoder := json.NewDecoder(bytes.NewReader(text))
-	decoder.DisallowUnknownFields()
 	var providers []remit.Provider
 	if err := decoder.Decode(&providers); err != nil {
 		return nil, fmt.Errorf("%s: %w", path, err)
@@ -67,38 +63,7 @@ func readProviders(path string) ([]remit.Provider, error) {
 	if _, err := decoder.Token(); err != io.EOF {
 		return nil, fmt.Errorf("%s: there is more after the list of providers", path)
 	}
-	if err := refuseRepeats(json.NewDecoder(bytes.NewReader(text))); err != nil {
-		return nil, fmt.Errorf("%s: %w", path, err)
-	}
 	return providers, nil
-}
-
-// refuseRepeats reads one value, and fails if any object in it gives a field twice. Decode keeps only
-// the last, however it's capitalized, so a second list of holidays would silently replace the first.
-func refuseRepeats(decoder *json.Decoder) error {
-	opening, err := decoder.Token()
-	if err != nil || opening != json.Delim('{') && opening != json.Delim('[') {
-		return err
-	}
-	var names []string
-	for decoder.More() {
-		if opening == json.Delim('{') {
-			token, err := decoder.Token()
-			if err != nil {
-				return err
-			}
-			name := token.(string)
-			if slices.ContainsFunc(names, func(seen string) bool { return strings.EqualFold(seen, name) }) {
-				return fmt.Errorf("the field %q is given twice", name)
-			}
-			names = append(names, name)
-		}
-		if err := refuseRepeats(decoder); err != nil {
-			return err
-		}
-	}
-	_, err = decoder.Token()
-	return err
 }
 
 func printQuote(page *bytes.Buffer, q remit.Quote) {

@@ -1,0 +1,53 @@
+package remit
+
+import (
+	"bytes"
+	"encoding/json"
+	"fmt"
+	"reflect"
+	"strings"
+)
+
+// Go's decoder skips a field that it doesn't know, and keeps only the last of one that is given twice.
+// A cost or a holiday that is lost that way would leave the family short or late, so these refuse both.
+
+func (p *Provider) UnmarshalJSON(text []byte) error { return readFields(text, p) }
+func (t *Tariff) UnmarshalJSON(text []byte) error   { return readFields(text, t) }
+func (b *FeeBand) UnmarshalJSON(text []byte) error  { return readFields(text, b) }
+func (s *Schedule) UnmarshalJSON(text []byte) error { return readFields(text, s) }
+func (c *Calendar) UnmarshalJSON(text []byte) error { return readFields(text, c) }
+
+// readFields reads a JSON object into a struct. As is usual in Go, a name may be in any case of letters.
+func readFields[Struct any](text []byte, into *Struct) error {
+	decoder := json.NewDecoder(bytes.NewReader(text))
+	opening, err := decoder.Token()
+	if err != nil || opening == nil {
+		return err
+	}
+	if opening != json.Delim('{') {
+		return fmt.Errorf("a %T has to be a JSON object", *into)
+	}
+
+	fields := reflect.ValueOf(into).Elem()
+	given := map[string]bool{}
+	for decoder.More() {
+		token, err := decoder.Token()
+		if err != nil {
+			return err
+		}
+		name := token.(string)
+		field, ok := fields.Type().FieldByNameFunc(func(known string) bool { return strings.EqualFold(known, name) })
+		if !ok {
+			return fmt.Errorf("unknown field %q", name)
+		}
+		if given[field.Name] {
+			return fmt.Errorf("the field %q is given twice", name)
+		}
+		given[field.Name] = true
+		if err := decoder.Decode(fields.FieldByIndex(field.Index).Addr().Interface()); err != nil {
+			return fmt.Errorf("%s: %w", name, err)
+		}
+	}
+	_, err = decoder.Token()
+	return err
+}

@@ -129,3 +129,15 @@ func TestEachFieldThatIsGivenIsEitherUsedOrRefused(t *testing.T) {
 		}
 	})
 }
+
+func TestAProviderDoesNotGetAnothersTermsWhenTheListIsReadAgain(t *testing.T) {
+	const town = `{"Name": "Town", "Tariff": {"TripCost": 350}, "Schedule": {"TripDays": 2}}`
+	const wallet = `{"Name": "Wallet", "Tariff": {"MaxPayout": 25000}}`
+	var all []Provider
+	must(0, json.Unmarshal([]byte("["+town+","+wallet+"]"), &all))
+	want := []Provider{all[1], all[0]}
+	must(0, json.Unmarshal([]byte("["+wallet+","+town+"]"), &all))
+	if !reflect.DeepEqual(all, want) {
+		t.Errorf("got %s", must(json.Marshal(all)))
+	}
+}

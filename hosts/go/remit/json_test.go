@@ -141,3 +141,29 @@ func TestAProviderDoesNotGetAnothersTermsWhenTheListIsReadAgain(t *testing.T) {
 		t.Errorf("got %s", must(json.Marshal(all)))
 	}
 }
+
+// A copy of the old terms shares their lists, and may be in use for a comparison.
+func TestWhatIsReadDoesNotDependOnOrDisturbWhatWasThere(t *testing.T) {
+	eachOfTheTerms(func(old any, oldText string) {
+		texts := []string{"{}"}
+		for _, field := range spansIn(oldText) {
+			texts = append(texts, fmt.Sprintf(`{%q: {}}`, field.name), fmt.Sprintf(`{%q: 7}`, field.name),
+				fmt.Sprintf(`{%q: [{}]}`, field.name), fmt.Sprintf(`{%q: [3]}`, field.name))
+		}
+		for _, text := range texts {
+			want, err := readLike(old, text)
+			if err != nil {
+				want = old // A text that is refused changes nothing.
+			}
+			reused := reflect.New(reflect.TypeOf(old))
+			reused.Elem().Set(reflect.ValueOf(old))
+			_ = json.Unmarshal([]byte(text), reused.Interface())
+			if got := reused.Elem().Interface(); !reflect.DeepEqual(got, want) {
+				t.Fatalf("reading %s over an old %T gave %+v", text, old, got)
+			}
+			if now := string(must(json.Marshal(old))); now != oldText {
+				t.Fatalf("reading %s changed a copy of the old terms to %s", text, now)
+			}
+		}
+	})
+}

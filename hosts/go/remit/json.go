@@ -17,7 +17,7 @@ func (b *FeeBand) UnmarshalJSON(text []byte) error  { return readFields(text, b)
 func (s *Schedule) UnmarshalJSON(text []byte) error { return readFields(text, s) }
 func (c *Calendar) UnmarshalJSON(text []byte) error { return readFields(text, c) }
 
-// readFields reads a JSON object into a struct. As is usual in Go, a name may be in any case of letters.
+// readFields replaces a struct with a JSON object. As is usual in Go, a name may be in any case of letters.
 func readFields[Struct any](text []byte, into *Struct) error {
 	decoder := json.NewDecoder(bytes.NewReader(text))
 	opening, err := decoder.Token()
@@ -28,7 +28,9 @@ func readFields[Struct any](text []byte, into *Struct) error {
 		return fmt.Errorf("a %T has to be a JSON object", *into)
 	}
 
-	fields := reflect.ValueOf(into).Elem()
+	// Start from nothing, or a field that is left out would keep what another provider had there.
+	var read Struct
+	fields := reflect.ValueOf(&read).Elem()
 	given := map[string]bool{}
 	for decoder.More() {
 		token, err := decoder.Token()
@@ -48,6 +50,9 @@ func readFields[Struct any](text []byte, into *Struct) error {
 			return fmt.Errorf("%s: %w", name, err)
 		}
 	}
-	_, err = decoder.Token()
-	return err
+	if _, err := decoder.Token(); err != nil {
+		return err
+	}
+	*into = read
+	return nil
 }

@@ -167,3 +167,16 @@ func TestWhatIsReadDoesNotDependOnOrDisturbWhatWasThere(t *testing.T) {
 		}
 	})
 }
+
+func TestANullIsNotReadAsSundayOrAsNoDays(t *testing.T) {
+	for _, text := range []string{
+		`{"Schedule": {"PickupDays": {"Weekend": [null]}}}`,
+		`{"Schedule": {"ProcessingDays": null}}`,
+		`{"Schedule": null}`,
+	} {
+		var provider Provider
+		if err := json.Unmarshal([]byte(text), &provider); err == nil || !strings.Contains(err.Error(), "null") {
+			t.Errorf("%s: got %+v, %v", text, provider.Schedule, err)
+		}
+	}
+}

@@ -180,3 +180,15 @@ func TestANullIsNotReadAsSundayOrAsNoDays(t *testing.T) {
 		}
 	}
 }
+
+func TestANullIsOnlyAcceptedForAListALimitOrAName(t *testing.T) {
+	mayBeNull := map[string]bool{"Bands": true, "Weekend": true, "Holidays": true, "MaxPayout": true, "Name": true}
+	eachOfTheTerms(func(terms any, text string) {
+		for _, value := range append(spansIn(text), span{end: len(text)}) {
+			edited := text[:value.start] + " null " + text[value.end:]
+			if _, err := readLike(terms, edited); (err == nil) != mayBeNull[value.name] {
+				t.Fatalf("got %v for a %T with a null: %s", err, terms, edited)
+			}
+		}
+	})
+}

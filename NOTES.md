@@ -29,3 +29,4 @@ SPEC.md is a short brief. These are the readings that the library takes until th
 - The days of a trip are only those of the way home, since the family can set out before the money is ready.
 - One provider with invalid terms fails the whole comparison. The error says which, so that the caller can leave it out and ask again.
 - Reading a provider or any part of one from JSON fails if it has an unknown field, or gives a field twice. A cost, a count of days or a calendar that is left out counts as none, whatever the variable held before.
+- In a provider's JSON, only a whole list, the payout limit and the name may be null, which means that there is none.

@@ -3,8 +3,10 @@ package remit
 import (
 	"bytes"
 	"encoding/json"
+	"errors"
 	"fmt"
 	"reflect"
+	"slices"
 	"strings"
 )
 
@@ -21,7 +23,7 @@ func (c *Calendar) UnmarshalJSON(text []byte) error { return readFields(text, c)
 func readFields[Struct any](text []byte, into *Struct) error {
 	decoder := json.NewDecoder(bytes.NewReader(text))
 	opening, err := decoder.Token()
-	if err != nil || opening == nil {
+	if err != nil {
 		return err
 	}
 	if opening != json.Delim('{') {
@@ -46,7 +48,7 @@ func readFields[Struct any](text []byte, into *Struct) error {
 			return fmt.Errorf("the field %q is given twice", name)
 		}
 		given[field.Name] = true
-		if err := decoder.Decode(fields.FieldByIndex(field.Index).Addr().Interface()); err != nil {
+		if err := readField(decoder, fields.FieldByIndex(field.Index)); err != nil {
 			return fmt.Errorf("%s: %w", name, err)
 		}
 	}
@@ -56,3 +58,27 @@ func readFields[Struct any](text []byte, into *Struct) error {
 	*into = read
 	return nil
 }
+
+// readField reads the next value. It refuses a null that Go would take for 0, which as a count of days
+// is instant, and as a weekday is Sunday. A whole list, a limit or a name may be null.
+func readField(decoder *json.Decoder, field reflect.Value) error {
+	var text json.RawMessage
+	if err := decoder.Decode(&text); err != nil {
+		return err
+	}
+	switch field.Kind() {
+	case reflect.Slice:
+		var items []json.RawMessage
+		if json.Unmarshal(text, &items) == nil && slices.ContainsFunc(items, isNull) {
+			return errors.New("the list can't have a null in it")
+		}
+	case reflect.Pointer, reflect.String:
+	default:
+		if isNull(text) {
+			return errors.New("this can't be null")
+		}
+	}
+	return json.Unmarshal(text, field.Addr().Interface())
+}
+
+func isNull(text json.RawMessage) bool { return string(text) == "null" }

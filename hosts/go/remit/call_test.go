@@ -1,0 +1,36 @@
+package remit
+
+import (
+	"sync"
+	"testing"
+	"time"
+)
+
+// The library keeps why a call stopped in its thread. A caller is rarely put aside just before it reads
+// that, so this makes each one wait there, while the others stop for reasons of their own.
+func TestACallerThatIsDelayedStillGetsItsOwnError(t *testing.T) {
+	const stopped = 1 // Any status but RETURNED.
+	var callers sync.WaitGroup
+	for i := range 16 {
+		tariff, amount := unlimited(), int64(0)
+		if i%2 == 0 {
+			tariff.Rate, amount = Rate{}, 1000
+		}
+		callers.Add(1)
+		go func() {
+			defer callers.Done()
+			for range 20 {
+				c := begin()
+				_, want := WorkForward(tariff, amount)
+				time.Sleep(time.Millisecond)
+				got := c.check(stopped)
+				c.end()
+				if got.Error() != want.Error() {
+					t.Errorf("caller %d: got %v, want %v", i, got, want)
+					return
+				}
+			}
+		}()
+	}
+	callers.Wait()
+}

@@ -55,9 +55,11 @@ for _, quote := range comparison.Quotes {
 ```
 `comparison.Unavailable` says why each other provider has no quote. `remit.WorkForward(tariff, amount)` goes the other way, from riyals to rupees. Any number of goroutines may call at once, and comparing 50 providers takes about 0.2 ms.
 
+`json.Unmarshal` reads providers in the form of hosts/go/providers.json. It refuses a field that is unknown or given twice, and a null for a cost or a day. A cost, a count of days or a calendar that is left out counts as none.
+
 ## How a quote is worked out
 - **Money.** The amount picks a fee band. Its flat fee and its percentage, rounded up to the dirham, come out of the amount. The rest is exchanged, and rounded down to the provider's payout step. The pickup fee and the trip come out of that payout.
-- **Dates.** The transfer is accepted on the provider's first business day, counting the day of sending. It's ready after its processing days, collected on the first day from then that the pickup point is open, and arrives after the days of the trip home.
+- **Dates.** The transfer is accepted on the provider's first business day, counting the day of sending. It's ready after its processing days, collected on the first day from then that the pickup point is open, and arrives after the days of the trip home. The trip out isn't counted. Dates are Gregorian, and not Bikram Sambat.
 - **Ranking.** Quotes that are in time come first, cheapest first. Late ones follow, least late first and then cheapest. Ties go to more rupees delivered, then the earlier arrival, then the caller's order.
 
 ## What's proved

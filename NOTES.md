@@ -1,18 +1,10 @@
 # Notes
 
 ## Open questions
-SPEC.md is a short brief. These are the readings that the library takes until the owner says otherwise.
+The owner has decided against both of these readings, which the library still takes.
 
-1. **Is the fee inside the amount, or on top of it?** Inside. The amount is every riyal that the worker hands over, and it picks the fee band and meets the limits. That makes amounts comparable. A provider that adds a flat fee on top has to have its bands and limits restated as totals. Where its fee drops, two bands then overlap, and have to be listed as two providers. A percentage on top can't be stated exactly: 1% on top of 10,000 riyals is quoted as 10,102, and not 10,100. If real providers charge that way, a tariff needs a way to say so.
-2. **What is a "whole amount"?** Whole Qatari riyals. Fees are exact to the dirham, and rupees to the paisa.
-3. **Does the trip to collect count against the rupees needed?** Yes. The family has to have the full sum left after the agent's fee and the fare, and the money has arrived only when they are home with it.
-4. **Is the due date itself in time?** Yes. If the school needs the money the evening before, ask for the day before.
-5. **What about a provider's cut-off hour?** The library knows only dates. After the cut-off, the caller passes the next day as the day of sending. That moves every provider, so those whose cut-offs differ can't be ranked together. The alternative is a day of sending for each.
-6. **Does the trip to the pickup point take time?** No, only the trip home does. So an instant transfer sent on the 7th, to a town two days' walk away, is collected on the 7th and home on the 9th. A family that sets out on the 7th is home on the 11th. The alternative is to collect no sooner than the day of sending plus the trip.
-7. **May a provider leave out a cost, a count of days or a calendar?** Yes, and it counts as none. So one with no schedule is instant and always open, and a forgotten fare leaves the family short. The alternative is to require each in JSON, even when it's 0.
-8. **Can a date be in Nepal's own calendar?** No, every date is Gregorian. A due date of 2083-09-26 in Bikram Sambat is taken as 56 years away, so every quote is in time, and a holiday written that way closes nothing now. The alternative is to refuse a date that is many years from the day of sending.
-9. **Should one provider with invalid terms fail the whole comparison?** It does, and the error says which, so that the caller can leave it out and ask again. The alternative is to list it as unavailable, and rank the rest.
-10. **Can the providers' terms be trusted to be of a sensible size?** They are taken to be, and there is no limit on bands or holidays. One provider takes seconds if it has 100,000 bands, or 10,000 holidays and millions of processing days. Terms from strangers would need limits.
+- **Does the trip to the pickup point take time?** No, only the trip home does. So an instant transfer sent on the 7th, to a town two days' walk away, is collected on the 7th and home on the 9th. A family that sets out on the 7th is home on the 11th. The alternative is to collect no sooner than the day of sending plus the trip.
+- **Can a date be in Nepal's own calendar?** No, every date is Gregorian. A due date of 2083-09-26 in Bikram Sambat is taken as 56 years away, so every quote is in time, and a holiday written that way closes nothing now. The alternative is to refuse a date that is many years from the day of sending.
 
 ## Rules that must always hold
 1. The family is never left short: after every fee, the rounding and the trip, a quote leaves at least the rupees that were asked for.
@@ -24,6 +16,14 @@ SPEC.md is a short brief. These are the readings that the library takes until th
 7. No provider goes missing: each one gets a quote, or a true reason why it has none.
 
 ## Other rules
+- Fees are inside the amount. The amount is every riyal that the worker hands over, and it picks the fee band and meets the limits. A provider that adds a flat fee on top has to have its bands and limits restated as totals. Where its fee drops, two bands then overlap, and have to be listed as two providers. A percentage on top can't be stated exactly: 1% on top of 10,000 riyals is quoted as 10,102, and not 10,100.
+- An amount is in whole Qatari riyals. Fees are exact to the dirham, and rupees to the paisa.
+- The trip counts against the need. The family has to have the full sum left after the agent's fee and the fare, and the money has arrived only when they are home with it.
+- The due date itself is in time. If the school needs the money the evening before, ask for the day before.
+- A provider's cut-off hour is the caller's business, since the library knows only dates. After the cut-off, the caller passes the next day as the day of sending, which moves every provider in that comparison.
+- A cost, a count of days or a calendar that is left out counts as none. So a provider with no schedule is instant and always open.
+- One provider with invalid terms fails the whole comparison. The error says which, so that the caller can leave it out and ask again.
+- Terms are trusted to be of a sensible size, and there is no limit on bands or holidays. One provider takes seconds if it has 100,000 bands, or 10,000 holidays and millions of processing days.
 - An amount is from 1 to 10,000,000 riyals, a rate is above 0 and at most 1,000, and a sum of rupees is at most 10,000,000,000. These keep the arithmetic within 64 bits. A flat fee is at most 10,000,000 riyals too, and a count of days is from 0 to 2^56. The need and a payout limit have to be above 0, and a percentage fee under 100.
 - A rate has at most 6 decimal places, and money and percentages have 2. Text with more is refused, and never rounded.
 - Fee bands may be in any order and may leave gaps. An amount in a gap can't be sent.

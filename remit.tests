@@ -79,3 +79,46 @@ test "at the same price and rupees, the day at home decides and not an earlier s
   far = Provider { ..instant, schedule: Schedule { ..instant.schedule, trip_days: 2 } }
   expect ranking([far, provider(10, 1)]) == [1, 0]
 }
+
+// Himal Express's tariff, with both offices open every day.
+fn plain(processing_days: Size, trip_days: Size) -> Provider {
+  bands: List<FeeBand> = [FeeBand { from: 1, to: 5000, flat: 15 }]
+  Provider {
+    tariff: Tariff { bands, min_amount: 20, max_amount: 5000, rate: 36.3, payout_step: 100 },
+    schedule: Schedule {
+      business_days: Calendar {},
+      processing_days,
+      pickup_days: Calendar {},
+      trip_days,
+    },
+  }
+}
+
+test "the family travels out while the transfer is processed, and collects once both are done" {
+  (processing_days, trip_days, ready, collected, arrives, days_late) =
+    each((0, 2, 7, 9, 11, 1), (2, 2, 9, 9, 11, 1), (2, 3, 9, 10, 13, 3))
+
+  request = Request { ..school_fees(), need: 50_000 }
+  quote = compare(request, [plain(processing_days, trip_days)]).quotes[0]
+  expect quote.breakdown.amount == 1393 and quote.days_late == days_late
+  expect quote.timeline == Timeline {
+    accepted: january(7),
+    ready: january(ready),
+    collected: january(collected),
+    arrives: january(arrives),
+  }
+}
+
+test "the family sets out on the day of sending, even if the provider is closed then" {
+  offer = plain(0, 2)
+  business_days = Calendar { weekend: [:friday, :saturday] }
+  closed = Provider { ..offer, schedule: Schedule { ..offer.schedule, business_days } }
+  quote = compare(Request { need: 50_000, sent: january(8), due: january(10) }, [closed]).quotes[0]
+  expect quote.breakdown.amount == 1393
+  expect quote.timeline == Timeline {
+    accepted: january(10),
+    ready: january(10),
+    collected: january(10),
+    arrives: january(12),
+  }
+}

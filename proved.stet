@@ -100,3 +100,12 @@ pub proof fn dates_can_be_trusted(request: Request, providers: [Provider]) {
     (quote.days_late == 0) == (quote.timeline.arrives <= request.due)
   }
 }
+
+// The family has time for both legs of the trip, however quickly the money is ready.
+pub proof fn the_family_can_make_the_trip(request: Request, providers: [Provider]) {
+  claim every quote in compare(request, providers).quotes {
+    trip_days = providers[quote.provider].schedule.trip_days
+    quote.timeline.collected.day_number() - request.sent.day_number() >= trip_days
+      and quote.timeline.arrives.day_number() - quote.timeline.collected.day_number() == trip_days
+  }
+}

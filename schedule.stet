@@ -101,9 +101,10 @@ pub spec fn keeps_to(dates: Timeline, schedule: Schedule, sent: Date) -> Bool {
   accepted = dates.accepted.day_number()
   ready = dates.ready.day_number()
   collected = dates.collected.day_number()
+  reached = sent.day_number() + schedule.trip_days
   is_open_day_after(schedule.business_days, sent.day_number(), 0, accepted)
     and is_open_day_after(schedule.business_days, accepted, schedule.processing_days, ready)
-    and is_open_day_after(schedule.pickup_days, ready, 0, collected)
+    and is_open_day_after(schedule.pickup_days, max(ready, reached), 0, collected)
     and dates.arrives.day_number() == collected + schedule.trip_days
 }
 

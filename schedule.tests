@@ -74,7 +74,8 @@ test "the dates are those on a list of the open days" (
   days = sent.through(Date { year: 2027, month: 6, day: 1 })
   worked = days.filter(date => not weekend.has(Weekday.all[date.weekday() - 1]))
   ready = worked[processing_days]
-  after = days.filter(date => date >= ready and (date.month > 1 or not holidays.has(date.day)))
+  there = days[trip_days..]
+  after = there.filter(date => date >= ready and (date.month > 1 or not holidays.has(date.day)))
   arrives = after[0].plus_days(trip_days) else panic("that is in 2027")
 
   expect timeline(Schedule { business_days, processing_days, pickup_days, trip_days }, sent)

@@ -67,7 +67,10 @@ func plainTimeline(s Schedule, sent Date) Timeline {
 	for range s.ProcessingDays {
 		ready = firstOpen(s.BusinessDays, ready.plus(1))
 	}
-	collected := firstOpen(s.PickupDays, ready)
+	collected := firstOpen(s.PickupDays, sent.plus(int(s.TripDays)))
+	for collected.midnight().Before(ready.midnight()) {
+		collected = firstOpen(s.PickupDays, collected.plus(1))
+	}
 	return Timeline{accepted, ready, collected, collected.plus(int(s.TripDays))}
 }
 

@@ -1,9 +1,8 @@
 # Notes
 
 ## Open questions
-The owner has decided against both of these readings, which the library still takes.
+The owner has decided against this reading, which the library still takes.
 
-- **Does the trip to the pickup point take time?** No, only the trip home does. So an instant transfer sent on the 7th, to a town two days' walk away, is collected on the 7th and home on the 9th. A family that sets out on the 7th is home on the 11th. The alternative is to collect no sooner than the day of sending plus the trip.
 - **Can a date be in Nepal's own calendar?** No, every date is Gregorian. A due date of 2083-09-26 in Bikram Sambat is taken as 56 years away, so every quote is in time, and a holiday written that way closes nothing now. The alternative is to refuse a date that is many years from the day of sending.
 
 ## Rules that must always hold
@@ -14,11 +13,13 @@ The owner has decided against both of these readings, which the library still ta
 5. An option that arrives late never ranks above one that arrives in time.
 6. The arrival date never counts on a day when the provider or the pickup point is closed.
 7. No provider goes missing: each one gets a quote, or a true reason why it has none.
+8. A quote never has the family collect before they could have got there, and each of its dates is the first that is possible.
 
 ## Other rules
 - Fees are inside the amount. The amount is every riyal that the worker hands over, and it picks the fee band and meets the limits. A provider that adds a flat fee on top has to have its bands and limits restated as totals. Where its fee drops, two bands then overlap, and have to be listed as two providers. A percentage on top can't be stated exactly: 1% on top of 10,000 riyals is quoted as 10,102, and not 10,100.
 - An amount is in whole Qatari riyals. Fees are exact to the dirham, and rupees to the paisa.
 - The trip counts against the need. The family has to have the full sum left after the agent's fee and the fare, and the money has arrived only when they are home with it.
+- The trip's days count each way. The family sets out no sooner than the day of sending, and travels on any day, open or not, even while the transfer is processed. The trip's cost is for the whole journey, and is taken once.
 - The due date itself is in time. If the school needs the money the evening before, ask for the day before.
 - A provider's cut-off hour is the caller's business, since the library knows only dates. After the cut-off, the caller passes the next day as the day of sending, which moves every provider in that comparison.
 - A cost, a count of days or a calendar that is left out counts as none. So a provider with no schedule is instant and always open.

@@ -59,7 +59,7 @@ for _, quote := range comparison.Quotes {
 
 ## How a quote is worked out
 - **Money.** The amount picks a fee band. Its flat fee and its percentage, rounded up to the dirham, come out of the amount. The rest is exchanged, and rounded down to the provider's payout step. The pickup fee and the trip come out of that payout.
-- **Dates.** The transfer is accepted on the provider's first business day, counting the day of sending. It's ready after its processing days, collected on the first day from then that the pickup point is open, and arrives after the days of the trip home. The trip out isn't counted. Dates are Gregorian, and not Bikram Sambat.
+- **Dates.** The transfer is accepted on the provider's first business day, counting the day of sending. It's ready after its processing days. It's collected on the first day that the pickup point is open, the money is ready, and the trip's days have passed since the day of sending. It arrives the trip's days after that. Dates are Gregorian, and not Bikram Sambat.
 - **Ranking.** Quotes that are in time come first, cheapest first. Late ones follow, least late first and then cheapest. Ties go to more rupees delivered, then the earlier arrival, then the caller's order.
 
 ## What's proved
@@ -68,7 +68,8 @@ For every valid request and list of providers:
 - No smaller whole amount would do through that provider.
 - Working a quote's amount forward gives exactly the breakdown shown. Each line follows the provider's terms, no deduction is negative, and the lines add up.
 - Rounding adds less than a dirham to the percentage fee. The payout is the most whole payout steps that the riyals left will buy.
-- Each date is the first that the provider's and the pickup point's calendars allow. Money is never accepted, ready or collected on a day when that office is closed.
+- Each date is the first that the two calendars, the processing days and the trip allow. Money is never accepted, ready or collected on a day when that office is closed.
+- The family never has to collect before they could have got there, setting out on the day of sending, and they have as many days to get home.
 - A quote is marked in time just when it arrives by the due date, and otherwise has the right count of days late.
 - The quotes are in exactly the order given under Ranking, with every tie-break. So a late quote never ranks above one that is in time.
 - Each provider appears once, with a quote or with a true reason for having none.

@@ -75,9 +75,9 @@ test "at the same price, the rupees at home decide and not the payout" {
 }
 
 test "at the same price and rupees, the day at home decides and not an earlier step" {
-  instant = provider(10, 0)
-  far = Provider { ..instant, schedule: Schedule { ..instant.schedule, trip_days: 2 } }
-  expect ranking([far, provider(10, 1)]) == [1, 0]
+  quotes = compare(Request { ..school_fees(), due: january(11) }, [plain(0, 2), plain(3, 0)]).quotes
+  expect quotes.map(quote => (quote.provider, quote.days_late)) == [(1, 0), (0, 0)]
+  expect quotes[0].timeline.collected > quotes[1].timeline.collected
 }
 
 // Himal Express's tariff, with both offices open every day.

@@ -90,7 +90,7 @@ pub data Schedule {
   // The days on which the family can collect.
   pickup_days: Calendar,
 
-  // The days that it takes to get home with the money, whether or not anything is open.
+  // The days that the trip to the pickup point takes each way, whether or not anything is open.
   trip_days: Size = 0,
 }
 
@@ -117,7 +117,10 @@ pub fn timeline(schedule: Schedule, sent: Date) -> Timeline? {
 
   accepted = try schedule.business_days.open_day(sent.day_number())
   ready = try schedule.business_days.open_day(accepted, skipped: schedule.processing_days)
-  collected = try schedule.pickup_days.open_day(ready)
+
+  // The family sets out on the day of sending, so they travel while the transfer is processed.
+  reached = try DayNumber.of(sent.day_number() + schedule.trip_days)
+  collected = try schedule.pickup_days.open_day(max(ready, reached))
   arrives = try DayNumber.of(collected + schedule.trip_days)
   Timeline {
     accepted: Date.from_day_number(accepted),

@@ -59,6 +59,14 @@ test "there is no arrival after the last date" {
   expect arrival(Schedule { ..usual(), processing_days: 1 << 56 }, january(7)) is none
 }
 
+test "both legs of the trip have to fit before the last date" {
+  last = Date { year: 9999, month: 12, day: 31 }
+  schedule = Schedule { business_days: Calendar {}, pickup_days: Calendar {}, trip_days: 1 }
+  expect arrival(schedule, last.with_day(29)) == last
+  expect arrival(schedule, last.with_day(30)) is none
+  expect arrival(Schedule { ..schedule, trip_days: 1 << 56 }, january(7)) is none
+}
+
 type FewDays = Int where 0 <= it <= 10
 
 test "the dates are those on a list of the open days" (

@@ -21,7 +21,7 @@ pub data Tariff {
   // The most that the agent may pay out for one transfer, if there is such a limit.
   max_payout: Sum? = none,
 
-  // The family pays these two out of the payout.
+  // The family pays these two out of the payout. The trip's cost is for both ways.
   pickup_fee: Cost = 0,
   trip_cost: Cost = 0,
 } where min_amount <= max_amount

@@ -44,7 +44,7 @@ type Schedule struct {
 	BusinessDays   Calendar // When the provider accepts transfers and works on them.
 	ProcessingDays int64    // In business days. With 0, it's ready on the day that it's accepted.
 	PickupDays     Calendar // When the family can collect.
-	TripDays       int64    // The days that it takes to get home with the money.
+	TripDays       int64    // The days that the trip to the pickup point takes, each way.
 }
 
 // Timeline has the day of each step. The family is home with the money on Arrives.

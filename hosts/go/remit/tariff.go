@@ -19,7 +19,7 @@ type Tariff struct {
 	Rate                 Rate
 	PayoutStep           Rupees  // The payout is rounded down to a multiple of this, unless it's zero.
 	MaxPayout            *Rupees // The most that the agent may pay out, or nil for no limit.
-	PickupFee, TripCost  Rupees  // The family pays these out of the payout.
+	PickupFee, TripCost  Rupees  // The family pays these out of the payout. The trip's cost is for both ways.
 }
 
 // Breakdown shows where the money goes, in the order that it goes there.

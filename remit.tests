@@ -122,3 +122,10 @@ test "the family sets out on the day of sending, even if the provider is closed 
     arrives: january(12),
   }
 }
+
+test "a date that is worked out may be later than any that can be supplied" {
+  last = Date { year: 2069, month: 12, day: 31 }
+  quote = compare(Request { need: 50_000, sent: last, due: last }, [plain(2, 0)]).quotes[0]
+  expect quote.breakdown.amount == 1393 and quote.days_late == 2
+  expect quote.timeline.arrives == Date { year: 2070, month: 1, day: 2 }
+}

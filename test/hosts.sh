@@ -16,8 +16,18 @@ go build -buildvcs=false -o "$scratch/quotes" ./cmd/quotes
 "$scratch/quotes" providers.json 50000 2027-01-07 2027-01-10 >"$scratch/out"
 diff cmd/quotes/testdata/school_fees.txt "$scratch/out"
 
-status=0
-"$scratch/quotes" providers.json 0 2027-01-07 2027-01-10 >"$scratch/out" 2>"$scratch/errors" || status=$?
-test "$status" = 1
-test ! -s "$scratch/out"
-grep -q '^quotes: invalid request' "$scratch/errors"
+# Takes a pattern for the reason, and then the need and the two dates.
+expect_refusal() {
+  reason=$1
+  shift
+  status=0
+  "$scratch/quotes" providers.json "$@" >"$scratch/out" 2>"$scratch/errors" || status=$?
+  test "$status" = 1
+  test ! -s "$scratch/out"
+  grep -q "$reason" "$scratch/errors"
+}
+
+expect_refusal '^quotes: invalid request' 0 2027-01-07 2027-01-10
+calendar='dates must be Gregorian and before 2070.*Bikram Sambat'
+expect_refusal "$calendar" 50000 2027-01-07 2083-09-26
+expect_refusal "$calendar" 50000 2083-09-23 2027-01-10

@@ -2,8 +2,10 @@ package remit
 
 import (
 	"encoding/json"
+	"errors"
 	"os"
 	"slices"
+	"strings"
 	"testing"
 )
 
@@ -42,5 +44,47 @@ func TestACheaperQuoteIsLateIfTheFamilyCannotGetThereAndBack(t *testing.T) {
 	}
 	if !slices.Equal(got, want) {
 		t.Errorf("got %+v", got)
+	}
+}
+
+func explainsTheCalendar(err error) bool {
+	return err != nil && strings.Contains(err.Error(), "dates must be Gregorian and before 2070") &&
+		strings.Contains(err.Error(), "Bikram Sambat")
+}
+
+func TestARequestInBikramSambatIsRefused(t *testing.T) {
+	request, all := sample(t)
+	for _, c := range []struct{ sent, due Date }{
+		{january(7), Date{2083, 9, 26}},
+		{january(7), Date{2070, 1, 1}},
+		{Date{2083, 9, 23}, january(10)},
+		{Date{2083, 9, 23}, Date{2083, 9, 26}},
+	} {
+		request.Sent, request.Due = c.sent, c.due
+		for _, listed := range [][]Provider{all, nil} {
+			got, err := Compare(request, listed)
+			if !explainsTheCalendar(err) || !strings.HasPrefix(err.Error(), "invalid request") || got.Quotes != nil {
+				t.Errorf("%v with %d providers: got %d quotes, and %v", c, len(listed), len(got.Quotes), err)
+			}
+		}
+	}
+}
+
+func TestAHolidayInBikramSambatMakesItsProviderInvalid(t *testing.T) {
+	request, all := sample(t)
+	schedule := &all[himal].Schedule
+	for _, calendar := range []*Calendar{&schedule.PickupDays, &schedule.BusinessDays} {
+		calendar.Holidays = []Date{{2083, 9, 26}}
+		_, err := Compare(request, all)
+		var invalid *InvalidProvider
+		if !explainsTheCalendar(err) || !errors.As(err, &invalid) || invalid.Provider != himal ||
+			!strings.Contains(err.Error(), "Himal Express") {
+			t.Errorf("got %v", err)
+		}
+
+		calendar.Holidays = []Date{{2069, 12, 31}}
+		if got, err := Compare(request, all); err != nil || len(got.Quotes) != 3 {
+			t.Errorf("got %+v, %v", got, err)
+		}
 	}
 }

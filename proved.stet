@@ -109,3 +109,14 @@ pub proof fn the_family_can_make_the_trip(request: Request, providers: [Provider
       and quote.timeline.arrives.day_number() - quote.timeline.collected.day_number() == trip_days
   }
 }
+
+// No quote rests on a date that may have been meant in Bikram Sambat, where 2070 began in 2013.
+pub proof fn no_quote_is_from_another_calendar(request: Request, providers: [Provider]) {
+  claim every quote in compare(request, providers).quotes {
+    schedule = providers[quote.provider].schedule
+    request.sent.year < 2070
+      and request.due.year < 2070
+      and (every holiday in schedule.business_days.holidays { holiday.year < 2070 })
+      and every holiday in schedule.pickup_days.holidays { holiday.year < 2070 }
+  }
+}

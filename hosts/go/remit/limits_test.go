@@ -2,6 +2,7 @@ package remit
 
 import (
 	"errors"
+	"math/rand/v2"
 	"strings"
 	"testing"
 	"time"
@@ -97,6 +98,39 @@ func TestADateThatDoesNotExistIsAnErrorWhereverItIs(t *testing.T) {
 			if err == nil || !strings.HasPrefix(err.Error(), c.want) {
 				t.Errorf("%+v: got %v", c, err)
 			}
+		}
+	}
+}
+
+// A month in Bikram Sambat has up to 32 days, so not all of its dates exist in the Gregorian calendar.
+// Those need the same explanation as the rest.
+func TestADateIsRefusedForItsYearJustFrom2070WhereverItIs(t *testing.T) {
+	for seed := range uint64(2000) {
+		r := rand.New(rand.NewPCG(seed, 0))
+		request, all := randomMarket(r)
+		dates, owners := []*Date{&request.Sent, &request.Due}, map[*Date]int{}
+		for i, provider := range all {
+			for _, holidays := range [][]Date{provider.Schedule.BusinessDays.Holidays, provider.Schedule.PickupDays.Holidays} {
+				for at := range holidays {
+					dates, owners[&holidays[at]] = append(dates, &holidays[at]), i
+				}
+			}
+		}
+		date := oneOf(r, dates...)
+		*date = Date{oneOf(r, 2069, 2070, 2083, r.IntN(2070), 2070+r.IntN(9000)), time.Month(1 + r.IntN(12)), oneOf(r, 1, 1+r.IntN(28), 29+r.IntN(4))}
+		isTooLate, exists := date.Year >= 2070, date.plus(0) == *date
+
+		_, err := Compare(request, all)
+		if explainsTheCalendar(err) != isTooLate || (err == nil) != (exists && !isTooLate) {
+			t.Fatalf("seed %d: got %v for %v", seed, err, date)
+		}
+		var invalid *InvalidProvider
+		owner, isHoliday := owners[date]
+		if err != nil && (errors.As(err, &invalid) != isHoliday || isHoliday && invalid.Provider != owner) {
+			t.Fatalf("seed %d: %v was blamed on the wrong part: %v", seed, date, err)
+		}
+		if _, err := ParseDate(date.String()); err != nil && explainsTheCalendar(err) != isTooLate {
+			t.Fatalf("seed %d: got %v in reading %v", seed, err, date)
 		}
 	}
 }

@@ -137,7 +137,7 @@ func randomCalendar(r *rand.Rand, near Date) (c Calendar) {
 
 func randomMarket(r *rand.Rand) (Request, []Provider) {
 	// The ends of a year and of February are near, in leap years and others, and so is day 0.
-	sent := oneOf(r, january(7), Date{2027, 12, 20}, Date{2028, 2, 20}, Date{2100, 2, 20}, Date{1969, 12, 20}).plus(r.IntN(12))
+	sent := oneOf(r, january(7), Date{2027, 12, 20}, Date{2028, 2, 20}, Date{1900, 2, 20}, Date{1969, 12, 20}).plus(r.IntN(12))
 	request := Request{Need: Rupees{1 + r.Int64N(500_000)}, Sent: sent, Due: sent.plus(r.IntN(16) - 2)}
 
 	// Providers share a few tariffs, with small changes in the fare, so that prices often tie.

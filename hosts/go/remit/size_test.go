@@ -11,6 +11,9 @@ func market(count, bands, holidays int) []Provider {
 	var calendar Calendar
 	for i := range holidays {
 		day := time.Date(2027, time.January, 1+3*i, 0, 0, 0, 0, time.UTC)
+		if day.Year() >= 2070 { // That would be refused, so a very long list goes on into the past.
+			day = time.Date(2027, time.January, 1-3*i, 0, 0, 0, 0, time.UTC)
+		}
 		calendar.Holidays = append(calendar.Holidays, Date{day.Year(), day.Month(), day.Day()})
 	}
 	all := make([]Provider, count)
@@ -50,10 +53,11 @@ func TestTheLargestSumOverTheLongestTime(t *testing.T) {
 	tariff := Tariff{
 		Bands: []FeeBand{{From: 1, To: 10_000_000}}, MinAmount: 1, MaxAmount: 10_000_000, Rate: must(ParseRate("1000")),
 	}
-	request := Request{Need: rupees("10000000000"), Sent: Date{0, 1, 1}, Due: Date{9999, 12, 31}}
+	request := Request{Need: rupees("10000000000"), Sent: Date{0, 1, 1}, Due: Date{2069, 12, 31}}
 	schedule := Schedule{ProcessingDays: 3_652_424}
 	quote := must(Compare(request, []Provider{{"", tariff, schedule}})).Quotes[0]
-	if quote.Amount != 10_000_000 || quote.Delivered != request.Need || quote.Arrives != request.Due {
+	if quote.Amount != 10_000_000 || quote.Delivered != request.Need ||
+		quote.Arrives != (Date{9999, 12, 31}) || quote.DaysLate != 2_896_372 {
 		t.Errorf("got %+v", quote)
 	}
 }

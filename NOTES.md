@@ -1,9 +1,7 @@
 # Notes
 
 ## Open questions
-The owner has decided against this reading, which the library still takes.
-
-- **Can a date be in Nepal's own calendar?** No, every date is Gregorian. A due date of 2083-09-26 in Bikram Sambat is taken as 56 years away, so every quote is in time, and a holiday written that way closes nothing now. The alternative is to refuse a date that is many years from the day of sending.
+None.
 
 ## Rules that must always hold
 1. The family is never left short: after every fee, the rounding and the trip, a quote leaves at least the rupees that were asked for.
@@ -14,6 +12,7 @@ The owner has decided against this reading, which the library still takes.
 6. The arrival date never counts on a day when the provider or the pickup point is closed.
 7. No provider goes missing: each one gets a quote, or a true reason why it has none.
 8. A quote never has the family collect before they could have got there, and each of its dates is the first that is possible.
+9. No quote is ever worked out from a supplied date in 2070 or later.
 
 ## Other rules
 - Fees are inside the amount. The amount is every riyal that the worker hands over, and it picks the fee band and meets the limits. A provider that adds a flat fee on top has to have its bands and limits restated as totals. Where its fee drops, two bands then overlap, and have to be listed as two providers. A percentage on top can't be stated exactly: 1% on top of 10,000 riyals is quoted as 10,102, and not 10,100.
@@ -23,6 +22,7 @@ The owner has decided against this reading, which the library still takes.
 - The due date itself is in time. If the school needs the money the evening before, ask for the day before.
 - A provider's cut-off hour is the caller's business, since the library knows only dates. After the cut-off, the caller passes the next day as the day of sending, which moves every provider in that comparison.
 - A cost, a count of days or a calendar that is left out counts as none. So a provider with no schedule is instant and always open.
+- Every date is Gregorian. One that is supplied with a year of 2070 or later is refused, and never converted from Bikram Sambat. If no such Gregorian day exists, as with 2083-03-32, it's refused in the same words as soon as its text is read, so that error gives the date but not the provider.
 - One provider with invalid terms fails the whole comparison. The error says which, so that the caller can leave it out and ask again.
 - Terms are trusted to be of a sensible size, and there is no limit on bands or holidays. One provider takes seconds if it has 100,000 bands, or 10,000 holidays and millions of processing days.
 - An amount is from 1 to 10,000,000 riyals, a rate is above 0 and at most 1,000, and a sum of rupees is at most 10,000,000,000. These keep the arithmetic within 64 bits. A flat fee is at most 10,000,000 riyals too, and a count of days is from 0 to 2^56. The need and a payout limit have to be above 0, and a percentage fee under 100.

@@ -59,7 +59,8 @@ for _, quote := range comparison.Quotes {
 
 ## How a quote is worked out
 - **Money.** The amount picks a fee band. Its flat fee and its percentage, rounded up to the dirham, come out of the amount. The rest is exchanged, and rounded down to the provider's payout step. The pickup fee and the trip come out of that payout.
-- **Dates.** The transfer is accepted on the provider's first business day, counting the day of sending. It's ready after its processing days. It's collected on the first day that the pickup point is open, the money is ready, and the trip's days have passed since the day of sending. It arrives the trip's days after that. Dates are Gregorian, and not Bikram Sambat.
+- **Dates.** The transfer is accepted on the provider's first business day, counting the day of sending. It's ready after its processing days. It's collected on the first day that the pickup point is open, the money is ready, and the trip's days have passed since the day of sending. It arrives the trip's days after that.
+- **The calendar.** The day of sending, the due date and each holiday must be Gregorian and before 2070. A later one is refused, since it may be in Bikram Sambat, and a holiday that late makes its provider invalid. A date that the library works out may be after 2069.
 - **Ranking.** Quotes that are in time come first, cheapest first. Late ones follow, least late first and then cheapest. Ties go to more rupees delivered, then the earlier arrival, then the caller's order.
 
 ## What's proved
@@ -78,11 +79,11 @@ For every valid request and list of providers:
 
 **Where the proofs stop.** They cover the Stet library, from the values that it receives to those that it returns, and take Stet's standard library as given. They say nothing about any Go code. Nothing can check that the rates and holidays you supply are current.
 
-**Checked on every call:** the inputs' ranges, that dates exist, that fee bands don't overlap, and that each calendar opens on some weekday. Invalid input is an error in Go. The check on bands is proved to refuse them just when some amount is in two. That the other checks draw their lines in the right places is only tested.
+**Checked on every call:** the inputs' ranges, that dates exist and are before 2070, that fee bands don't overlap, and that each calendar opens on some weekday. Invalid input is an error in Go. The check on bands is proved to refuse them just when some amount is in two. It's also proved that no quote comes from a supplied date in 2070 or later, and only tested that earlier ones are accepted. That the other checks draw their lines in the right places is only tested.
 
 **Only tested:** all of the Go code.
 - Carrying values to and from the library. `Compare` and `WorkForward` are checked against a slow, plain version in Go, on 2,000 generated markets and 200 generated tariffs. Other tests have long lists of holidays, bands and providers, both ends of each range, and many callers at once.
-- Reading and writing numbers, dates and JSON, and naming the provider whose terms are invalid.
+- Reading and writing numbers, dates and JSON, naming the provider whose terms are invalid, and explaining why a date is refused.
 - What the small caller reads and prints, including whether it calls a quote in time.
 
 That the Go package frees each call's memory was measured by hand, and no test checks it.
@@ -97,4 +98,4 @@ That the Go package frees each call's memory was measured by hand, and no test c
 | hosts/go/remit/ | The Go package. Its plain version is in model_test.go |
 | hosts/go/cmd/quotes/ | The small caller |
 | test/hosts.sh | Builds the library and runs the Go tests and the small caller |
-| NOTES.md | Open questions, and rules that aren't given here |
+| NOTES.md | The rules that must always hold, and others that aren't given here |

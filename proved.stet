@@ -64,7 +64,7 @@ pub proof fn rounding_is_fair(tariff: Tariff, amount: Amount) {
 
 // This names each weekday's number again, since the code and `is_open_on` share Weekday's table.
 spec fn is_closed(calendar: Calendar, date: Date) -> Bool {
-  calendar.holidays.has(date) or any day in calendar.weekend {
+  calendar.holidays.any(holiday => holiday == date) or any day in calendar.weekend {
     date.weekday() == match day {
       :monday => 1
       :tuesday => 2

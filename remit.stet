@@ -4,11 +4,11 @@ must not panic
 
 import time { Date }
 import ./money { Rupees, Sum }
-import ./schedule { Schedule, Timeline, keeps_to, timeline }
+import ./schedule { Schedule, SuppliedDate, Timeline, keeps_to, timeline }
 import ./tariff { Breakdown, Tariff, adds_up, delivers, follows, smallest_amount, work_forward }
 
 // The family has to be home with `need` by the end of `due`. The worker can pay on `sent`.
-pub data Request { need: Sum, sent: Date, due: Date }
+pub data Request { need: Sum, sent: SuppliedDate, due: SuppliedDate }
 
 // One way to send the money. A firm that has several, such as cash and a bank deposit, is listed
 // once for each.

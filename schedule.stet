@@ -13,15 +13,24 @@ pub table Weekday | number: Int {
   sunday          | 7
 }
 
+// Nepal's own calendar, Bikram Sambat, is about 57 years ahead. Taken as Gregorian, a due date in
+// it would put every quote in time, and a holiday would close nothing.
+export const first_refused_year = 2070
+
+// A date that comes from the caller. One that is worked out from it may be later.
+pub type SuppliedDate = Date where it.year < first_refused_year
+
 // The days on which an office is closed. The lists may be in any order, and may have repeats.
-pub data Calendar { weekend: List<Weekday> = [], holidays: List<Date> = [] }
+pub data Calendar { weekend: List<Weekday> = [], holidays: List<SuppliedDate> = [] }
   where Weekday.all.any(day => not weekend.has(day))
 
 fn Calendar.is_open(self, day: DayNumber) -> Bool {
   claim result == is_open_on(self, day)
 
+  // `has` would need this to be a SuppliedDate, and it may be too late for one.
   date = Date.from_day_number(day)
-  not @weekend.any(closed => closed.number == date.weekday()) and not @holidays.has(date)
+  not @weekend.any(closed => closed.number == date.weekday())
+    and not @holidays.any(holiday => holiday == date)
 }
 
 // Day 0, which is 1970-01-01, was a Thursday.

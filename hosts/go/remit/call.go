@@ -27,6 +27,7 @@ type call struct {
 	pins runtime.Pinner
 
 	invalid error // Set if an argument couldn't be converted, so the call mustn't be made.
+	reason  error // Set if the library will refuse an argument, and its own words wouldn't say enough.
 }
 
 func begin() *call {
@@ -47,6 +48,9 @@ func (c *call) end() {
 func (c *call) check(status C.remit_TryStatus) error {
 	if status == C.remit_RETURNED {
 		return nil
+	}
+	if c.reason != nil {
+		return c.reason
 	}
 	return errors.New(C.GoString(C.remit_stopped()))
 }

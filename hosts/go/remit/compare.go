@@ -95,8 +95,8 @@ func compare(request Request, providers []Provider) (Comparison, error) {
 
 	asked := C.remit_Request{
 		need: C.int64_t(request.Need.units),
-		sent: cDate(request.Sent),
-		due:  cDate(request.Due),
+		sent: c.date(request.Sent),
+		due:  c.date(request.Due),
 	}
 	var lent C.remit_ProviderSlice
 	lent.data, lent.size = lend(c, providers, func(p Provider) C.remit_Provider {

@@ -8,7 +8,8 @@ import (
 	"time"
 )
 
-// Date is a day with no time or zone. It's written as 2027-01-31.
+// Date is a Gregorian day with no time or zone. It's written as 2027-01-31. Compare refuses one in 2070
+// or later, which may be in Bikram Sambat, though the dates that it works out can be that late.
 type Date struct {
 	Year  int
 	Month time.Month
@@ -18,9 +19,19 @@ type Date struct {
 func ParseDate(text string) (Date, error) {
 	t, err := time.Parse(time.DateOnly, text)
 	if err != nil {
+		// Bikram Sambat has days that Go can't read, such as 2083-03-32.
+		var year int
+		if _, err := fmt.Sscanf(text, "%d-", &year); err == nil && year >= C.remit_first_refused_year {
+			return Date{}, wrongCalendar(text)
+		}
 		return Date{}, fmt.Errorf("%q isn't a date such as 2027-01-31", text)
 	}
 	return Date{t.Year(), t.Month(), t.Day()}, nil
+}
+
+func wrongCalendar(date string) error {
+	return fmt.Errorf("%q is refused: dates must be Gregorian and before %d, and not in Bikram Sambat",
+		date, C.remit_first_refused_year)
 }
 
 func (d Date) String() string { return fmt.Sprintf("%04d-%02d-%02d", d.Year, d.Month, d.Day) }
@@ -61,7 +72,7 @@ func (c *call) schedule(s Schedule) C.remit_Schedule {
 
 func (c *call) calendar(calendar Calendar) (lent C.remit_Calendar) {
 	lent.weekend.data, lent.weekend.size = lend(c, calendar.Weekend, c.weekday)
-	lent.holidays.data, lent.holidays.size = lend(c, calendar.Holidays, cDate)
+	lent.holidays.data, lent.holidays.size = lend(c, calendar.Holidays, c.date)
 	return lent
 }
 
@@ -83,7 +94,10 @@ func (c *call) weekday(day time.Weekday) C.remit_Weekday {
 	return converted
 }
 
-func cDate(d Date) C.remit_Date {
+func (c *call) date(d Date) C.remit_Date {
+	if d.Year >= C.remit_first_refused_year {
+		c.reason = wrongCalendar(d.String())
+	}
 	return C.remit_Date{year: C.int64_t(d.Year), month: C.int64_t(d.Month), day: C.int64_t(d.Day)}
 }
 

@@ -101,6 +101,8 @@ func TestBadInputPrintsNoQuotes(t *testing.T) {
 		{`[]`, "50,000", "2027-01-10", "isn't a number"},
 		{`[]`, "0", "2027-01-10", "invalid request"},
 		{`[]`, "50000", "2027-02-30", "isn't a date"},
+		{`[]`, "50000", "2083-03-32", "Bikram Sambat"},
+		{`[{"Schedule": {"PickupDays": {"Holidays": ["2083-02-31"]}}}]`, "50000", "2027-01-10", "Bikram Sambat"},
 		{`[] []`, "50000", "2027-01-10", "more after the list"},
 		{`[{"Tariff": {"TripCosts": 350}}]`, "50000", "2027-01-10", `unknown field "TripCosts"`},
 		{`[{"Tariff": {"TripCost": 350, "tripcost": 0}}]`, "50000", "2027-01-10", `"tripcost" is given twice`},

@@ -13,6 +13,7 @@ None.
 7. No provider goes missing: each one gets a quote, or a true reason why it has none.
 8. A quote never has the family collect before they could have got there, and each of its dates is the first that is possible.
 9. No quote is ever worked out from a supplied date in 2070 or later.
+10. However many calls I make, valid or not, memory stays level.
 
 ## Other rules
 - Fees are inside the amount. The amount is every riyal that the worker hands over, and it picks the fee band and meets the limits. A provider that adds a flat fee on top has to have its bands and limits restated as totals. Where its fee drops, two bands then overlap, and have to be listed as two providers. A percentage on top can't be stated exactly: 1% on top of 10,000 riyals is quoted as 10,102, and not 10,100.

@@ -85,8 +85,7 @@ For every valid request and list of providers:
 - Carrying values to and from the library. `Compare` and `WorkForward` are checked against a slow, plain version in Go, on 2,000 generated markets and 200 generated tariffs. Other tests have long lists of holidays, bands and providers, both ends of each range, and many callers at once.
 - Reading and writing numbers, dates and JSON, naming the provider whose terms are invalid, and explaining why a date is refused.
 - What the small caller reads and prints, including whether it calls a quote in time.
-
-That the Go package frees each call's memory was measured by hand, and no test checks it.
+- That memory stays level. The process may grow by at most 4 MB over 100,000 calls of each kind, valid or not. This test runs only on Linux.
 
 ## Where things are
 | File | What it has |
@@ -97,5 +96,6 @@ That the Go package frees each call's memory was measured by hand, and no test c
 | proved.stet | Proofs that a quote works forward, and of the harm that it never does |
 | hosts/go/remit/ | The Go package. Its plain version is in model_test.go |
 | hosts/go/cmd/quotes/ | The small caller |
+| hosts/go/memory/ | The test that memory stays level |
 | test/hosts.sh | Builds the library and runs the Go tests and the small caller |
 | NOTES.md | The rules that must always hold, and others that aren't given here |

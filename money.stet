@@ -11,8 +11,11 @@ pub type Riyals = Decimal(2)
 // Nepalese rupees, to the paisa.
 pub type Rupees = Decimal(2)
 
-// The whole riyals that the worker hands over, including the provider's fee.
+// The whole riyals that the worker hands over for one transfer, including the provider's fee.
 pub type Amount = Int where 1 <= it <= max_amount
+
+// How many equal transfers the money is split over.
+pub type TransferCount = Int where 1 <= it <= 10
 
 pub type Fee = Riyals where 0 <= it <= 10_000_000
 pub type Percent = Decimal(2) where 0 <= it < 100

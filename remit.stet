@@ -5,7 +5,9 @@ must not panic
 import time { Date }
 import ./money { Rupees, Sum }
 import ./schedule { Schedule, SuppliedDate, Timeline, keeps_to, timeline }
-import ./tariff { Breakdown, Tariff, adds_up, delivers, follows, smallest_amount, work_forward }
+import ./tariff {
+  Breakdown, Receipt, Tariff, adds_up, delivers, follows, is_sum, smallest_amount, work_forward,
+}
 
 // The family has to be home with `need` by the end of `due`. The worker can pay on `sent`.
 pub data Request { need: Sum, sent: SuppliedDate, due: SuppliedDate }
@@ -38,9 +40,12 @@ pub type Reason =
 spec fn is_right(quote: Quote, request: Request, provider: Provider) -> Bool {
   lines = quote.breakdown
   lines.delivered >= request.need
-    and (every less in 0..lines.amount { not delivers(provider.tariff, less, request.need.units) })
-    and follows(lines, provider.tariff)
-    and adds_up(lines)
+    and (every less in 0..lines.amount {
+      not delivers(provider.tariff, less, 1, request.need.units)
+    })
+    and (any one: Receipt {
+      follows(one, provider.tariff) and adds_up(one) and is_sum(lines, one, 1, provider.tariff)
+    })
     and quote.surplus.units == lines.delivered.units - request.need.units
     and keeps_to(quote.timeline, provider.schedule, request.sent)
     and quote.days_late == max(quote.timeline.arrives.day_number() - request.due.day_number(), 0)
@@ -49,7 +54,7 @@ spec fn is_right(quote: Quote, request: Request, provider: Provider) -> Bool {
 spec fn is_true(reason: Reason, request: Request, provider: Provider) -> Bool {
   match reason {
     :beyond_limits => every amount: Int {
-      not delivers(provider.tariff, amount, request.need.units)
+      not delivers(provider.tariff, amount, 1, request.need.units)
     }
     :never_arrives => every dates: Timeline { not keeps_to(dates, provider.schedule, request.sent) }
   }

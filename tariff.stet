@@ -1,6 +1,6 @@
 // What a provider charges, and what that leaves of an amount.
 
-import ./money { Amount, Cost, Fee, Percent, Rate, Riyals, Rupees, Sum }
+import ./money { Amount, Cost, Fee, Percent, Rate, Riyals, Rupees, Sum, TransferCount }
 
 // The fee for handing over any amount in `from..=to`. The percentage is of the whole amount.
 pub data FeeBand { from: Amount, to: Amount, flat: Fee = 0, percent: Percent = 0 } where from <= to
@@ -21,7 +21,8 @@ pub data Tariff {
   // The most that the agent may pay out for one transfer, if there is such a limit.
   max_payout: Sum? = none,
 
-  // The family pays these two out of the payout. The trip's cost is for both ways.
+  // The family pays these two out of the payout. The pickup fee is for each transfer. The trip's
+  // cost is for both ways, and is paid once.
   pickup_fee: Cost = 0,
   trip_cost: Cost = 0,
 } where min_amount <= max_amount
@@ -53,8 +54,8 @@ pub proof fn only_overlaps_are_refused(bands: [FeeBand]) {
   }
 }
 
-// Where the money goes, in the order that it goes there.
-pub data Breakdown {
+// Where one transfer's money goes, in the order that it goes there.
+pub data Receipt {
   amount: Amount,
   flat_fee: Riyals,
 
@@ -69,6 +70,20 @@ pub data Breakdown {
   converted: Rupees,
 
   // What is lost in rounding down to the payout step.
+  rounding: Rupees,
+  payout: Rupees,
+  pickup_fee: Rupees,
+}
+
+// The sums of the receipts for one or more equal transfers, with their rate and the one trip.
+pub data Breakdown {
+  // This may be more than one transfer can carry.
+  amount: Int,
+  flat_fee: Riyals,
+  percent_fee: Riyals,
+  exchanged: Riyals,
+  rate: Rate,
+  converted: Rupees,
   rounding: Rupees,
   payout: Rupees,
   pickup_fee: Rupees,
@@ -88,47 +103,67 @@ pub spec fn paid_out(tariff: Tariff, band: FeeBand, amount: Int) -> Int {
   paisa / tariff.payout_step.units * tariff.payout_step.units
 }
 
-// The provider accepts this amount in this band, and the family is left with at least `paisa`.
-pub spec fn delivers_in(tariff: Tariff, band: FeeBand, amount: Int, paisa: Int) -> Bool {
-  payout = paid_out(tariff, band, amount)
+// The provider accepts a transfer of this amount in this band.
+spec fn accepts_in(tariff: Tariff, band: FeeBand, amount: Int) -> Bool {
   band.from <= amount <= band.to
     and tariff.min_amount <= amount <= tariff.max_amount
-    and (if tariff.max_payout is some(limit) { payout <= limit.units })
-    and payout - tariff.pickup_fee.units - tariff.trip_cost.units >= paisa
+    and not is_over_limit(tariff, paid_out(tariff, band, amount))
 }
 
-pub spec fn delivers(tariff: Tariff, amount: Int, paisa: Int) -> Bool {
-  any band in tariff.bands { delivers_in(tariff, band, amount, paisa) }
+// It does, and `count` such transfers leave the family with at least `paisa`.
+pub spec fn delivers_in(
+  tariff: Tariff,
+  band: FeeBand,
+  amount: Int,
+  count: Int,
+  paisa: Int,
+) -> Bool {
+  collected = paid_out(tariff, band, amount) - tariff.pickup_fee.units
+  accepts_in(tariff, band, amount) and count * collected - tariff.trip_cost.units >= paisa
+}
+
+pub spec fn delivers(tariff: Tariff, amount: Int, count: Int, paisa: Int) -> Bool {
+  any band in tariff.bands { delivers_in(tariff, band, amount, count, paisa) }
 }
 
 // No money appears or goes missing between one line and the next, and no deduction is negative.
-pub spec fn adds_up(lines: Breakdown) -> Bool {
+pub spec fn adds_up(lines: Receipt) -> Bool {
   lines.flat_fee.units + lines.percent_fee.units + lines.exchanged.units == lines.amount * 100
     and lines.converted.units == lines.exchanged.units * lines.rate.units / 1_000_000
     and lines.rounding.units + lines.payout.units == lines.converted.units
-    and lines.pickup_fee.units + lines.trip_cost.units + lines.delivered.units == lines.payout.units
     and lines.flat_fee >= 0
     and lines.percent_fee >= 0
     and lines.rounding >= 0
     and lines.pickup_fee >= 0
-    and lines.trip_cost >= 0
 }
 
-// Each line is what this tariff says for the breakdown's amount.
-pub spec fn follows(lines: Breakdown, tariff: Tariff) -> Bool {
-  lines.rate == tariff.rate
-    and lines.pickup_fee == tariff.pickup_fee
-    and lines.trip_cost == tariff.trip_cost
-    and any band in tariff.bands {
-      delivers_in(tariff, band, lines.amount, 1)
-        and lines.flat_fee == band.flat
-        and lines.percent_fee.units == (lines.amount * band.percent.units + 99) / 100
-        and lines.payout.units == paid_out(tariff, band, lines.amount)
-    }
+// The provider accepts the receipt's amount, and each line is what this tariff says for it.
+pub spec fn follows(lines: Receipt, tariff: Tariff) -> Bool {
+  lines.rate == tariff.rate and lines.pickup_fee == tariff.pickup_fee and any band in tariff.bands {
+    accepts_in(tariff, band, lines.amount)
+      and lines.flat_fee == band.flat
+      and lines.percent_fee.units == (lines.amount * band.percent.units + 99) / 100
+      and lines.payout.units == paid_out(tariff, band, lines.amount)
+  }
+}
+
+// Each line is the sum of `count` such receipts, apart from the rate and the one trip.
+pub spec fn is_sum(sums: Breakdown, one: Receipt, count: Int, tariff: Tariff) -> Bool {
+  sums.amount == count * one.amount
+    and sums.flat_fee.units == count * one.flat_fee.units
+    and sums.percent_fee.units == count * one.percent_fee.units
+    and sums.exchanged.units == count * one.exchanged.units
+    and sums.rate == one.rate
+    and sums.converted.units == count * one.converted.units
+    and sums.rounding.units == count * one.rounding.units
+    and sums.payout.units == count * one.payout.units
+    and sums.pickup_fee.units == count * one.pickup_fee.units
+    and sums.trip_cost == tariff.trip_cost
+    and sums.pickup_fee.units + sums.trip_cost.units + sums.delivered.units == sums.payout.units
 }
 
 // What each refusal tells the worker. No two of these hold at once.
-spec fn explains(refusal: Refusal, tariff: Tariff, amount: Int) -> Bool {
+spec fn explains(refusal: Refusal, tariff: Tariff, amount: Int, count: Int) -> Bool {
   is_allowed = tariff.min_amount <= amount <= tariff.max_amount
   match refusal {
     :below_minimum => amount < tariff.min_amount
@@ -141,7 +176,7 @@ spec fn explains(refusal: Refusal, tariff: Tariff, amount: Int) -> Bool {
       payout = paid_out(tariff, band, amount)
       covers(band, amount)
         and not is_over_limit(tariff, payout)
-        and payout <= tariff.pickup_fee.units + tariff.trip_cost.units
+        and count * (payout - tariff.pickup_fee.units) <= tariff.trip_cost.units
     }
   }
 }
@@ -150,15 +185,41 @@ spec fn is_over_limit(tariff: Tariff, payout: Int) -> Bool {
   tariff.max_payout is some(limit) and payout > limit.units
 }
 
-// Works forward from an amount to what the family gets.
-export fn work_forward(tariff: Tariff, amount: Amount) -> Breakdown fails Refusal {
+// Works forward from `count` transfers of one amount to what the family gets.
+export fn work_forward(tariff: Tariff, amount: Amount, count: TransferCount = 1) -> Breakdown
+    fails Refusal {
   claim terminates
-  claim succeeds == delivers(tariff, amount, 1)
+  claim succeeds == delivers(tariff, amount, count, 1)
+  claim if succeeds {
+    receipt(tariff, amount) returns one and is_sum(result, one, count, tariff)
+  }
+
+  claim if fails refusal { explains(refusal, tariff, amount, count) }
+
+  one = receipt(tariff, amount)
+  delivered = (one.payout - one.pickup_fee) * count - tariff.trip_cost
+  if delivered <= 0 { fail :nothing_left }
+
+  Breakdown {
+    amount: amount * count,
+    flat_fee: one.flat_fee * count,
+    percent_fee: one.percent_fee * count,
+    exchanged: one.exchanged * count,
+    rate: one.rate,
+    converted: one.converted * count,
+    rounding: one.rounding * count,
+    payout: one.payout * count,
+    pickup_fee: one.pickup_fee * count,
+    trip_cost: tariff.trip_cost,
+    delivered,
+  }
+}
+
+// Works out one transfer, which has to meet the provider's limits by itself.
+pub fn receipt(tariff: Tariff, amount: Amount) -> Receipt fails Refusal {
   claim if succeeds {
     result.amount == amount and follows(result, tariff) and adds_up(result)
   }
-
-  claim if fails refusal { explains(refusal, tariff, amount) }
 
   if amount < tariff.min_amount { fail :below_minimum }
   if amount > tariff.max_amount { fail :above_maximum }
@@ -173,10 +234,7 @@ export fn work_forward(tariff: Tariff, amount: Amount) -> Breakdown fails Refusa
   payout = converted - rounding
   if tariff.max_payout is some(limit) and payout > limit { fail :payout_too_large }
 
-  delivered = payout - tariff.pickup_fee - tariff.trip_cost
-  if delivered <= 0 { fail :nothing_left }
-
-  Breakdown {
+  Receipt {
     amount,
     flat_fee: band.flat,
     percent_fee,
@@ -186,8 +244,6 @@ export fn work_forward(tariff: Tariff, amount: Amount) -> Breakdown fails Refusa
     rounding,
     payout,
     pickup_fee: tariff.pickup_fee,
-    trip_cost: tariff.trip_cost,
-    delivered,
   }
 }
 
@@ -197,9 +253,9 @@ export fn work_forward(tariff: Tariff, amount: Amount) -> Breakdown fails Refusa
 // Handing over more can deliver less where a fee jumps, so a search over all amounts could miss the
 // answer. Within one band it never does, so each band is solved by itself.
 pub fn smallest_amount(tariff: Tariff, need: Sum) -> Amount? {
-  claim if result is some(amount) { delivers(tariff, amount, need.units) }
+  claim if result is some(amount) { delivers(tariff, amount, 1, need.units) }
   claim every other: Int {
-    if delivers(tariff, other, need.units) { result is some(amount) and amount <= other }
+    if delivers(tariff, other, 1, need.units) { result is some(amount) and amount <= other }
   }
 
   var smallest: Amount? = none
@@ -213,9 +269,11 @@ pub fn smallest_amount(tariff: Tariff, need: Sum) -> Amount? {
 
 fn smallest_in_band(tariff: Tariff, band: FeeBand, need: Sum) -> Amount? {
   proved require tariff.bands.has(band)
-  claim if result is some(amount) { delivers_in(tariff, band, amount, need.units) }
+  claim if result is some(amount) { delivers_in(tariff, band, amount, 1, need.units) }
   claim every other: Int {
-    if delivers_in(tariff, band, other, need.units) { result is some(amount) and amount <= other }
+    if delivers_in(tariff, band, other, 1, need.units) {
+      result is some(amount) and amount <= other
+    }
   }
 
   // These undo the steps of `work_forward`, last first. Each rounds up where that rounds down.

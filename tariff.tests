@@ -58,6 +58,35 @@ test "an amount that the costs would use up is refused" {
   expect work_forward(tariff, 23).delivered == 20
 }
 
+test "each transfer of a split has its own band, fees and rounding, and the trip is taken once" {
+  expect work_forward(stepped(), 2566, 2) == Breakdown {
+    amount: 5132,
+    flat_fee: 40,
+    percent_fee: 12.84,  // 6.415 each, rounded up
+    exchanged: 5079.16,
+    rate: 36.5425,
+    converted: 185_605.20,
+    rounding: 5.20,
+    payout: 185_600,
+    pickup_fee: 200,
+    trip_cost: 350,
+    delivered: 185_050,
+  }
+}
+
+test "each transfer of a split has to meet the limits by itself" {
+  capped = Tariff { ..stepped(), max_payout: 100_000 }
+  expect work_forward(capped, 49, 2) fails :below_minimum
+  expect work_forward(capped, 2566, 2).payout == 185_600
+  expect work_forward(capped, 2800, 2) fails :payout_too_large
+}
+
+test "only the sum of a split has to leave something after the trip" {
+  tariff = Tariff { ..stepped(), trip_cost: 2720 }
+  expect work_forward(tariff, 50, each(1, 2)) fails :nothing_left
+  expect work_forward(tariff, 50, 3).delivered == 1360
+}
+
 test "bands may touch, in any order, but not overlap" {
   low = FeeBand { from: 1, to: 100 }
   expect are_apart([FeeBand { from: 101, to: 200 }, low])

@@ -57,14 +57,14 @@ func TestLargeCostsAreCarriedWhole(t *testing.T) {
 	tariff.MaxPayout = &limit
 	request := schoolFees()
 	request.Need = rupees("5000000000")
-	want := must(plainForward(tariff, 9_600_001))
+	want := must(plainForward(tariff, 9_600_001, 1))
 	quote := must(Compare(request, []Provider{{Tariff: tariff}})).Quotes[0]
 	if quote.Breakdown != want || quote.Payout != limit || quote.Surplus != rupees("490000000.48") {
 		t.Errorf("got %+v", quote)
 	}
 
 	// With one riyal less, nearly a whole step is lost in rounding.
-	if got := must(WorkForward(tariff, 9_600_000)); got != must(plainForward(tariff, 9_600_000)) {
+	if got := must(WorkForward(tariff, 9_600_000)); got != must(plainForward(tariff, 9_600_000, 1)) {
 		t.Errorf("got %+v", got)
 	}
 }

@@ -13,7 +13,8 @@ import (
 // version of README.md's rules, which tries every amount and walks through every day. It must never
 // call the library, or the code that carries values to it.
 
-func plainForward(t Tariff, amount int64) (Breakdown, error) {
+// plainTransfer works out one transfer's lines, down to its pickup fee.
+func plainTransfer(t Tariff, amount int64) (Breakdown, error) {
 	if amount < t.MinAmount {
 		return Breakdown{}, BelowMinimum
 	}
@@ -35,20 +36,39 @@ func plainForward(t Tariff, amount int64) (Breakdown, error) {
 	if t.MaxPayout != nil && payout > t.MaxPayout.units {
 		return Breakdown{}, PayoutTooLarge
 	}
-	delivered := payout - t.PickupFee.units - t.TripCost.units
-	if delivered <= 0 {
-		return Breakdown{}, NothingLeft
-	}
 	return Breakdown{
 		Amount: amount, FlatFee: band.Flat, PercentFee: Riyals{percentFee}, Exchanged: Riyals{exchanged},
 		Rate: t.Rate, Converted: Rupees{converted}, Rounding: Rupees{converted - payout}, Payout: Rupees{payout},
-		PickupFee: t.PickupFee, TripCost: t.TripCost, Delivered: Rupees{delivered},
+		PickupFee: t.PickupFee,
 	}, nil
+}
+
+func plainForward(t Tariff, amount int64, count int) (Breakdown, error) {
+	one, err := plainTransfer(t, amount)
+	if err != nil {
+		return Breakdown{}, err
+	}
+	sums := Breakdown{Rate: t.Rate, TripCost: t.TripCost}
+	for range count {
+		sums.Amount += one.Amount
+		sums.FlatFee.units += one.FlatFee.units
+		sums.PercentFee.units += one.PercentFee.units
+		sums.Exchanged.units += one.Exchanged.units
+		sums.Converted.units += one.Converted.units
+		sums.Rounding.units += one.Rounding.units
+		sums.Payout.units += one.Payout.units
+		sums.PickupFee.units += one.PickupFee.units
+	}
+	sums.Delivered.units = sums.Payout.units - sums.PickupFee.units - sums.TripCost.units
+	if sums.Delivered.units <= 0 {
+		return Breakdown{}, NothingLeft
+	}
+	return sums, nil
 }
 
 func plainSmallest(t Tariff, need Rupees) (Breakdown, bool) {
 	for amount := int64(1); amount <= t.MaxAmount; amount++ {
-		if lines, err := plainForward(t, amount); err == nil && lines.Delivered.units >= need.units {
+		if lines, err := plainForward(t, amount, 1); err == nil && lines.Delivered.units >= need.units {
 			return lines, true
 		}
 	}
@@ -180,9 +200,28 @@ func TestWorkForwardAgreesWithAPlainVersion(t *testing.T) {
 	for seed := range uint64(200) {
 		tariff := randomTariff(rand.New(rand.NewPCG(seed, 0)))
 		for amount := int64(1); amount <= tariff.MaxAmount+1; amount++ {
-			want, wantErr := plainForward(tariff, amount)
+			want, wantErr := plainForward(tariff, amount, 1)
 			if got, err := WorkForward(tariff, amount); got != want || err != wantErr {
 				t.Fatalf("seed %d: %d through %+v\ngot  %+v, %v\nwant %+v, %v", seed, amount, tariff, got, err, want, wantErr)
+			}
+			outcomes[wantErr]++
+		}
+	}
+	if len(outcomes) != 6 {
+		t.Errorf("success or some refusal was never tried: %v", outcomes)
+	}
+}
+
+func TestWorkForwardSplitAgreesWithAPlainVersion(t *testing.T) {
+	outcomes := map[error]int{}
+	for seed := range uint64(200) {
+		r := rand.New(rand.NewPCG(seed, 0))
+		tariff := randomTariff(r)
+		for amount := int64(1); amount <= tariff.MaxAmount+1; amount++ {
+			count := 1 + r.IntN(10)
+			want, wantErr := plainForward(tariff, amount, count)
+			if got, err := WorkForwardSplit(tariff, amount, count); got != want || err != wantErr {
+				t.Fatalf("seed %d: %d of %d through %+v\ngot  %+v, %v\nwant %+v, %v", seed, count, amount, tariff, got, err, want, wantErr)
 			}
 			outcomes[wantErr]++
 		}

@@ -9,8 +9,8 @@ import (
 	"testing"
 )
 
-// The positions of the sample providers that can deliver the sample request.
-const corniche, dhow, himal = 0, 1, 2
+// The positions of the sample providers.
+const corniche, dhow, himal, pocket = 0, 1, 2, 3
 
 // sample returns the request and the providers that README.md tries. They are sent on a Thursday.
 func sample(t *testing.T) (Request, []Provider) {

@@ -18,11 +18,12 @@ type Tariff struct {
 	MinAmount, MaxAmount int64     // In whole riyals, including the fee.
 	Rate                 Rate
 	PayoutStep           Rupees  // The payout is rounded down to a multiple of this, unless it's zero.
-	MaxPayout            *Rupees // The most that the agent may pay out, or nil for no limit.
-	PickupFee, TripCost  Rupees  // The family pays these out of the payout. The trip's cost is for both ways.
+	MaxPayout            *Rupees // The most that the agent may pay out for one transfer, or nil for no limit.
+	PickupFee, TripCost  Rupees  // The family pays the fee for each transfer, and the trip once, for both ways.
 }
 
-// Breakdown shows where the money goes, in the order that it goes there.
+// Breakdown shows where the money goes, in the order that it goes there. For several transfers, each
+// line is their sum, apart from the rate and the one trip.
 type Breakdown struct {
 	Amount     int64 // The whole riyals that the worker hands over.
 	FlatFee    Riyals
@@ -61,12 +62,18 @@ var refusals = [...]Refusal{
 // WorkForward shows what the family gets if the worker hands over this many whole riyals. The error
 // is a Refusal, unless an argument is invalid.
 func WorkForward(tariff Tariff, amount int64) (Breakdown, error) {
+	return WorkForwardSplit(tariff, amount, 1)
+}
+
+// WorkForwardSplit is WorkForward for 1 to 10 transfers of this amount each. It returns their sums.
+func WorkForwardSplit(tariff Tariff, amount int64, count int) (Breakdown, error) {
 	c := begin()
 	defer c.end()
 
 	lent := c.tariff(tariff)
 	var result C.remit_BreakdownOrRefusal
-	if err := c.check(C.remit_try_work_forward(c.heap, &lent, C.int64_t(amount), &result)); err != nil {
+	status := C.remit_try_work_forward(c.heap, &lent, C.int64_t(amount), C.int64_t(count), &result)
+	if err := c.check(status); err != nil {
 		return Breakdown{}, err
 	}
 	union := unsafe.Pointer(&result.anon0)

@@ -224,7 +224,10 @@ pub fn receipt(tariff: Tariff, amount: Amount) -> Receipt fails Refusal {
   if amount < tariff.min_amount { fail :below_minimum }
   if amount > tariff.max_amount { fail :above_maximum }
   band = tariff.bands.first_where(each => each.from <= amount <= each.to) else fail :no_fee_band
+  receipt_in_band(tariff, band, amount)
+}
 
+fn receipt_in_band(tariff: Tariff, band: FeeBand, amount: Amount) -> Receipt fails Refusal {
   percent_fee = Riyals.units((amount * band.percent.units).ceil_div(100))
   exchanged = Riyals(amount) - band.flat - percent_fee
   if exchanged <= 0 { fail :nothing_left }
@@ -247,46 +250,46 @@ pub fn receipt(tariff: Tariff, amount: Amount) -> Receipt fails Refusal {
   }
 }
 
-// Works backward to the smallest amount that leaves the family with at least `need`. Returns none
-// if the provider's limits allow no such amount.
+// Works backward to the smallest amount of which `count` transfers leave the family with at least
+// `need`. Returns none if the provider's limits allow no such amount.
 //
 // Handing over more can deliver less where a fee jumps, so a search over all amounts could miss the
 // answer. Within one band it never does, so each band is solved by itself.
-pub fn smallest_amount(tariff: Tariff, need: Sum) -> Amount? {
-  claim if result is some(amount) { delivers(tariff, amount, 1, need.units) }
+pub fn smallest_amount(tariff: Tariff, need: Sum, count: TransferCount = 1) -> Amount? {
+  claim if result is some(amount) { delivers(tariff, amount, count, need.units) }
   claim every other: Int {
-    if delivers(tariff, other, 1, need.units) { result is some(amount) and amount <= other }
+    if delivers(tariff, other, count, need.units) { result is some(amount) and amount <= other }
   }
 
   var smallest: Amount? = none
   for band in tariff.bands {
-    amount = smallest_in_band(tariff, band, need) else continue
+    amount = smallest_in_band(tariff, band, need, count) else continue
     smallest = min(amount, smallest else amount)
   }
 
   smallest
 }
 
-fn smallest_in_band(tariff: Tariff, band: FeeBand, need: Sum) -> Amount? {
-  proved require tariff.bands.has(band)
-  claim if result is some(amount) { delivers_in(tariff, band, amount, 1, need.units) }
+fn smallest_in_band(tariff: Tariff, band: FeeBand, need: Sum, count: TransferCount) -> Amount? {
+  claim if result is some(amount) { delivers_in(tariff, band, amount, count, need.units) }
   claim every other: Int {
-    if delivers_in(tariff, band, other, 1, need.units) {
+    if delivers_in(tariff, band, other, count, need.units) {
       result is some(amount) and amount <= other
     }
   }
 
   // These undo the steps of `work_forward`, last first. Each rounds up where that rounds down.
-  payout = (need + tariff.pickup_fee + tariff.trip_cost).units.round_up(tariff.payout_step.units)
+  share = (need + tariff.trip_cost).units.ceil_div(count)
+  payout = (share + tariff.pickup_fee.units).round_up(tariff.payout_step.units)
   exchanged = (payout * 1_000_000).ceil_div(tariff.rate.units)
   if exchanged > band.to * 100 { return none }
   enough = ((exchanged + band.flat.units) * 100).ceil_div(10_000 - band.percent.units)
 
   // The band or the provider's minimum may force more than enough.
   amount = max(enough, max(band.from, tariff.min_amount))
-  if amount > band.to { return none }
+  if amount > min(band.to, tariff.max_amount) { return none }
 
-  // If this amount is over one of the provider's limits, so is the rest of the band.
-  _ = work_forward(tariff, amount) catch _ { return none }
+  // If this amount's payout is over the limit, so is the rest of the band's.
+  _ = receipt_in_band(tariff, band, amount) catch _ { return none }
   amount
 }

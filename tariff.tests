@@ -130,6 +130,14 @@ test "the largest and smallest numbers are worked exactly" {
   expect smallest_amount(Tariff { ..tariff, rate: 0.000001 }, 10_000_000_000) is none
 }
 
+test "the transfers of a split share the need and the trip, and each pays its own pickup fee" {
+  expect smallest_amount(stepped(), 185_050, 2) == 2566
+  expect smallest_amount(stepped(), 185_050.01, 2) == 2567
+  expect smallest_amount(stepped(), 1, 10) == 50
+  expect smallest_amount(stepped(), 1_825_750, 10) == 5000
+  expect smallest_amount(stepped(), 1_825_750.01, 10) is none
+}
+
 // Generated tariffs are small, so that trying every amount is quick and most needs can be met.
 type Width = Int where 1 <= it <= 60
 type SmallFee = Riyals where 0 <= it <= 30
@@ -147,6 +155,7 @@ test "the smallest amount is the first that works when each is tried in turn" (
   trip_cost: SmallSum,
   max_payout: SmallNeed?,
   need: SmallNeed,
+  split: TransferCount,
 ) {
   var bands = List<FeeBand>(), from = 1
   for piece in pieces {
@@ -156,11 +165,12 @@ test "the smallest amount is the first that works when each is tried in turn" (
   }
 
   tariff = Tariff { bands, min_amount, max_amount: 200, rate, payout_step, max_payout, trip_cost }
+  count = each(1, split)
   var first: Amount? = none
   for amount in reverse 1..=300 {
-    lines = work_forward(tariff, amount) catch _ { continue }
+    lines = work_forward(tariff, amount, count) catch _ { continue }
     if lines.delivered >= need { first = amount }
   }
 
-  expect smallest_amount(tariff, need) == first
+  expect smallest_amount(tariff, need, count) == first
 }

@@ -4,7 +4,7 @@ must not panic
 
 import time { Date }
 import ./money { Rupees, Sum }
-import ./schedule { Schedule, SuppliedDate, Timeline, keeps_to, timeline }
+import ./schedule { Schedule, SuppliedDate, Timeline, keeps_to, timelines }
 import ./tariff {
   Breakdown, Receipt, Tariff, adds_up, delivers, follows, is_sum, smallest_amount, work_forward,
 }
@@ -47,7 +47,7 @@ spec fn is_right(quote: Quote, request: Request, provider: Provider) -> Bool {
       follows(one, provider.tariff) and adds_up(one) and is_sum(lines, one, 1, provider.tariff)
     })
     and quote.surplus.units == lines.delivered.units - request.need.units
-    and keeps_to(quote.timeline, provider.schedule, request.sent)
+    and keeps_to(quote.timeline, provider.schedule, request.sent, 0)
     and quote.days_late == max(quote.timeline.arrives.day_number() - request.due.day_number(), 0)
 }
 
@@ -56,7 +56,9 @@ spec fn is_true(reason: Reason, request: Request, provider: Provider) -> Bool {
     :beyond_limits => every amount: Int {
       not delivers(provider.tariff, amount, 1, request.need.units)
     }
-    :never_arrives => every dates: Timeline { not keeps_to(dates, provider.schedule, request.sent) }
+    :never_arrives => every dates: Timeline {
+      not keeps_to(dates, provider.schedule, request.sent, 0)
+    }
   }
 }
 
@@ -70,7 +72,7 @@ fn make_quote(request: Request, provider: Provider, position: Size) -> Quote fai
 
   amount = smallest_amount(provider.tariff, request.need) else fail :beyond_limits
   breakdown = work_forward(provider.tariff, amount) catch _ { panic("this amount can be sent") }
-  dates = timeline(provider.schedule, request.sent) else fail :never_arrives
+  dates = timelines(provider.schedule, request.sent, 1).first() else fail :never_arrives
   Quote {
     provider: position,
     breakdown,

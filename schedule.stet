@@ -1,6 +1,7 @@
 // When a transfer is accepted, ready, collected and brought home.
 
 import time { Date, DayNumber }
+import ./money { TransferCount }
 
 // The numbers are those of `Date.weekday`.
 pub table Weekday | number: Int {
@@ -89,6 +90,8 @@ fn Calendar.open_day(self, from: DayNumber, skipped: Size = 0) -> DayNumber? {
   none
 }
 
+pub type TransfersPerDay = Int where 1 <= it <= 100
+
 pub data Schedule {
   // The days on which the provider accepts transfers and works on them.
   business_days: Calendar,
@@ -101,32 +104,63 @@ pub data Schedule {
 
   // The days that the trip to the pickup point takes each way, whether or not anything is open.
   trip_days: Size = 0,
+
+  // How many transfers it accepts from one sender in a business day. With none, it's never split.
+  transfers_per_day: TransfersPerDay? = none,
 }
 
 pub data Timeline { accepted: Date, ready: Date, collected: Date, arrives: Date }
 
-// Each step is on the first day that the schedule allows it.
-pub spec fn keeps_to(dates: Timeline, schedule: Schedule, sent: Date) -> Bool {
+// The business days that fill up before a transfer's turn, if `earlier` others go first.
+pub spec fn days_filled(schedule: Schedule, earlier: Int) -> Int {
+  earlier / (schedule.transfers_per_day else 1)
+}
+
+// Each step is on the first day that the schedule allows it, if `earlier` transfers go first.
+pub spec fn keeps_to(dates: Timeline, schedule: Schedule, sent: Date, earlier: Int) -> Bool {
   accepted = dates.accepted.day_number()
   ready = dates.ready.day_number()
   collected = dates.collected.day_number()
   reached = sent.day_number() + schedule.trip_days
-  is_open_day_after(schedule.business_days, sent.day_number(), 0, accepted)
+  waited = days_filled(schedule, earlier)
+  is_open_day_after(schedule.business_days, sent.day_number(), waited, accepted)
     and is_open_day_after(schedule.business_days, accepted, schedule.processing_days, ready)
     and is_open_day_after(schedule.pickup_days, max(ready, reached), 0, collected)
     and dates.arrives.day_number() == collected + schedule.trip_days
 }
 
-// Follows a transfer that is sent on `sent`. Returns none if it wouldn't arrive by the year 9999.
-pub fn timeline(schedule: Schedule, sent: Date) -> Timeline? {
-  claim if result is some(dates) { keeps_to(dates, schedule, sent) }
-  claim if result is none {
-    every dates: Timeline { not keeps_to(dates, schedule, sent) }
+// Follows `count` transfers that are sent from `sent` on, in order. Each timeline has the family
+// collect as if that transfer were the last, so one list serves for every smaller count too. It
+// stops short at the first that wouldn't arrive by the year 9999.
+pub fn timelines(schedule: Schedule, sent: Date, count: TransferCount) -> List<Timeline> {
+  claim result.size <= count
+  claim every earlier, dates in result { keeps_to(dates, schedule, sent, earlier) }
+  claim every earlier in result.size..count {
+    every dates: Timeline { not keeps_to(dates, schedule, sent, earlier) }
   }
 
-  accepted = try schedule.business_days.open_day(sent.day_number())
-  ready = try schedule.business_days.open_day(accepted, skipped: schedule.processing_days)
+  office = schedule.business_days
+  var accepted = office.open_day(sent.day_number()) else return []
+  var ready = office.open_day(accepted, skipped: schedule.processing_days) else return []
+  var all = List<Timeline>()
+  for earlier in 0..count {
+    // Once a day is full, both steps move on by one business day. Counting the processing days
+    // again would give the same answer, but there can be millions of them.
+    if earlier > 0 and earlier % (schedule.transfers_per_day else 1) == 0 {
+      accepted = office.open_day(accepted, skipped: 1) else return all
+      ready = office.open_day(ready, skipped: 1) else return all
+    }
 
+    dates = collect(schedule, sent, accepted, ready) else return all
+    all.push(dates)
+  }
+
+  all
+}
+
+// Adds the family's steps to the provider's. Returns none if they wouldn't be home by the year
+// 9999.
+fn collect(schedule: Schedule, sent: Date, accepted: DayNumber, ready: DayNumber) -> Timeline? {
   // The family sets out on the day of sending, so they travel while the transfer is processed.
   reached = try DayNumber.of(sent.day_number() + schedule.trip_days)
   collected = try schedule.pickup_days.open_day(max(ready, reached))

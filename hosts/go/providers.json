@@ -12,7 +12,8 @@
     },
     "Schedule": {
       "BusinessDays": {"Weekend": [5]},
-      "PickupDays": {"Weekend": [6], "Holidays": ["2027-01-11", "2027-01-15"]}
+      "PickupDays": {"Weekend": [6], "Holidays": ["2027-01-11", "2027-01-15"]},
+      "TransfersPerDay": 2
     }
   },
   {
@@ -34,7 +35,7 @@
       "Bands": [{"From": 1, "To": 5000, "Flat": 15}],
       "MinAmount": 20, "MaxAmount": 5000, "Rate": 36.3, "PayoutStep": 100
     },
-    "Schedule": {"ProcessingDays": 2, "PickupDays": {"Weekend": [6]}}
+    "Schedule": {"ProcessingDays": 2, "PickupDays": {"Weekend": [6]}, "TransfersPerDay": 1}
   },
   {
     "Name": "Pocket Wallet, to a phone",
@@ -42,6 +43,6 @@
       "Bands": [{"From": 1, "To": 1000, "Percent": 1}],
       "MinAmount": 10, "MaxAmount": 1000, "Rate": 36.8, "MaxPayout": 25000
     },
-    "Schedule": {}
+    "Schedule": {"TransfersPerDay": 3}
   }
 ]

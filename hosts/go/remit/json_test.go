@@ -63,7 +63,7 @@ func eachOfTheTerms(try func(terms any, text string)) {
 	}
 	for seed := range uint64(20) {
 		r := rand.New(rand.NewPCG(seed, 0))
-		schedule := Schedule{randomCalendar(r, january(7)), r.Int64N(5), randomCalendar(r, january(7)), r.Int64N(4)}
+		schedule := randomSchedule(r, january(7))
 		visit(reflect.ValueOf(Provider{fmt.Sprint("provider ", seed), randomTariff(r), schedule}))
 	}
 }
@@ -172,6 +172,7 @@ func TestANullIsNotReadAsSundayOrAsNoDays(t *testing.T) {
 	for _, text := range []string{
 		`{"Schedule": {"PickupDays": {"Weekend": [null]}}}`,
 		`{"Schedule": {"ProcessingDays": null}}`,
+		`{"Schedule": {"TransfersPerDay": null}}`,
 		`{"Schedule": null}`,
 	} {
 		var provider Provider

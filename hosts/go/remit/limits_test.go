@@ -30,6 +30,7 @@ func TestEachRangeHasItsOwnEndsAndNoMore(t *testing.T) {
 		{"TripCost", 0, mostPaisa, func(p *Provider, n int64) { p.Tariff.TripCost.units = n }},
 		{"ProcessingDays", 0, 1 << 56, func(p *Provider, n int64) { p.Schedule.ProcessingDays = n }},
 		{"TripDays", 0, 1 << 56, func(p *Provider, n int64) { p.Schedule.TripDays = n }},
+		{"TransfersPerDay", 0, 100, func(p *Provider, n int64) { p.Schedule.TransfersPerDay = int(n) }},
 	} {
 		for n, isValid := range map[int64]bool{c.low - 1: false, c.low: true, c.high: true, c.high + 1: false} {
 			provider := Provider{Tariff: unlimited()}

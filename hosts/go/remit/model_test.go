@@ -155,6 +155,11 @@ func randomCalendar(r *rand.Rand, near Date) (c Calendar) {
 	return c
 }
 
+func randomSchedule(r *rand.Rand, near Date) Schedule {
+	perDay := oneOf(r, 0, 1, 1, 2, 3, 100)
+	return Schedule{randomCalendar(r, near), r.Int64N(5), randomCalendar(r, near), r.Int64N(4), perDay}
+}
+
 func randomMarket(r *rand.Rand) (Request, []Provider) {
 	// The ends of a year and of February are near, in leap years and others, and so is day 0.
 	sent := oneOf(r, january(7), Date{2027, 12, 20}, Date{2028, 2, 20}, Date{1900, 2, 20}, Date{1969, 12, 20}).plus(r.IntN(12))
@@ -166,7 +171,7 @@ func randomMarket(r *rand.Rand) (Request, []Provider) {
 	for i := range providers {
 		tariff := oneOf(r, tariffs...)
 		tariff.TripCost.units += oneOf[int64](r, 0, 0, 1, 500)
-		schedule := Schedule{randomCalendar(r, sent), r.Int64N(5), randomCalendar(r, sent), r.Int64N(4)}
+		schedule := randomSchedule(r, sent)
 		providers[i] = Provider{"", tariff, schedule}
 	}
 	return request, providers

@@ -56,6 +56,10 @@ type Schedule struct {
 	ProcessingDays int64    // In business days. With 0, it's ready on the day that it's accepted.
 	PickupDays     Calendar // When the family can collect.
 	TripDays       int64    // The days that the trip to the pickup point takes, each way.
+
+	// How many transfers the provider accepts from one sender in a business day, from 1 to 100. With 0,
+	// it's never split.
+	TransfersPerDay int
 }
 
 // Timeline has the day of each step. The family is home with the money on Arrives.
@@ -63,10 +67,11 @@ type Timeline struct{ Accepted, Ready, Collected, Arrives Date }
 
 func (c *call) schedule(s Schedule) C.remit_Schedule {
 	return C.remit_Schedule{
-		business_days:   c.calendar(s.BusinessDays),
-		processing_days: C.int64_t(s.ProcessingDays),
-		pickup_days:     c.calendar(s.PickupDays),
-		trip_days:       C.int64_t(s.TripDays),
+		business_days:     c.calendar(s.BusinessDays),
+		processing_days:   C.int64_t(s.ProcessingDays),
+		pickup_days:       c.calendar(s.PickupDays),
+		trip_days:         C.int64_t(s.TripDays),
+		transfers_per_day: C.remit_IntOrNone{is_some: s.TransfersPerDay != 0, value: C.int64_t(s.TransfersPerDay)},
 	}
 }
 

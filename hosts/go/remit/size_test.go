@@ -23,7 +23,7 @@ func market(count, bands, holidays int) []Provider {
 			fee := Riyals{band % 7 * 500}
 			tariff.Bands = append(tariff.Bands, FeeBand{From: band*100 + 1, To: band*100 + 100, Flat: fee})
 		}
-		all[i] = Provider{"", tariff, Schedule{calendar, int64(i % 10), calendar, 0}}
+		all[i] = Provider{"", tariff, Schedule{calendar, int64(i % 10), calendar, 0, 1 + i%3}}
 	}
 	return all
 }

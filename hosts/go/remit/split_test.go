@@ -2,6 +2,7 @@ package remit
 
 import (
 	"errors"
+	"strings"
 	"testing"
 )
 
@@ -41,6 +42,19 @@ func TestACountOutOfRangeIsAnErrorAndNotARefusal(t *testing.T) {
 		var refusal Refusal
 		if _, err := WorkForwardSplit(unlimited(), 1000, count); err == nil || errors.As(err, &refusal) {
 			t.Errorf("%d: got %v", count, err)
+		}
+	}
+}
+
+func TestADailyCountOutOfRangeMakesItsProviderInvalid(t *testing.T) {
+	for _, perDay := range []int{-1, 101, 1 << 32} {
+		request, all := sample(t)
+		all[himal].Schedule.TransfersPerDay = perDay
+		_, err := Compare(request, all)
+		var invalid *InvalidProvider
+		if !errors.As(err, &invalid) || invalid.Provider != himal ||
+			!strings.Contains(err.Error(), "Himal Express") || !strings.Contains(err.Error(), "TransfersPerDay") {
+			t.Errorf("%d: got %v", perDay, err)
 		}
 	}
 }

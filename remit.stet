@@ -3,26 +3,41 @@
 must not panic
 
 import time { Date }
-import ./money { Rupees, Sum }
-import ./schedule { Schedule, SuppliedDate, Timeline, keeps_to, timelines }
+import ./money { Amount, Rupees, Sum, TransferCount }
+import ./schedule {
+  Schedule, SuppliedDate, Timeline, is_collected, is_processed, keeps_to, timelines,
+}
 import ./tariff {
-  Breakdown, Receipt, Tariff, adds_up, delivers, follows, is_sum, smallest_amount, work_forward,
+  Breakdown, Receipt, Tariff, adds_up, delivers, follows, is_sum, receipt, smallest_amount,
+  work_forward,
 }
 
-// The family has to be home with `need` by the end of `due`. The worker can pay on `sent`.
-pub data Request { need: Sum, sent: SuppliedDate, due: SuppliedDate }
+// The family has to be home with `need` by the end of `due`. The worker can pay from `sent` on.
+pub data Request {
+  need: Sum,
+  sent: SuppliedDate,
+  due: SuppliedDate,
+  max_transfers: TransferCount = 1,
+}
 
 // One way to send the money. A firm that has several, such as cash and a bank deposit, is listed
 // once for each.
 pub data Provider { tariff: Tariff, schedule: Schedule }
 
+pub data Transfer { receipt: Receipt, accepted: Date, ready: Date }
+
 pub data Quote {
   // The provider's position in the caller's list.
   provider: Size,
+
+  // These are in order, and all have the same receipt.
+  transfers: List<Transfer>,
   breakdown: Breakdown,
 
   // How much more than the need is delivered.
   surplus: Rupees,
+
+  // This is accepted with the first transfer, and ready with the last.
   timeline: Timeline,
 
   // This is 0 if the money arrives in time.
@@ -31,70 +46,165 @@ pub data Quote {
 
 // Why a provider has no quote.
 pub type Reason =
-  // No amount within its bands and limits delivers enough.
+  // No allowed number of transfers within its bands and limits delivers enough.
   | beyond_limits
-  // The money wouldn't arrive by the year 9999.
+  // Some do, but none of those would arrive by the year 9999.
   | never_arrives
 
-// All that a quote promises.
-spec fn is_right(quote: Quote, request: Request, provider: Provider) -> Bool {
-  lines = quote.breakdown
-  lines.delivered >= request.need
-    and (every less in 0..lines.amount {
-      not delivers(provider.tariff, less, 1, request.need.units)
-    })
-    and (any one: Receipt {
-      follows(one, provider.tariff) and adds_up(one) and is_sum(lines, one, 1, provider.tariff)
-    })
-    and quote.surplus.units == lines.delivered.units - request.need.units
-    and keeps_to(quote.timeline, provider.schedule, request.sent, 0)
-    and quote.days_late == max(quote.timeline.arrives.day_number() - request.due.day_number(), 0)
+// Both the worker and the provider allow this many transfers.
+spec fn allows(request: Request, provider: Provider, count: Int) -> Bool {
+  count == 1
+    or (1 < count <= request.max_transfers and provider.schedule.transfers_per_day is not none)
 }
 
-spec fn is_true(reason: Reason, request: Request, provider: Provider) -> Bool {
-  match reason {
-    :beyond_limits => every amount: Int {
-      not delivers(provider.tariff, amount, 1, request.need.units)
+spec fn lateness(dates: Timeline, due: Date) -> Int {
+  max(dates.arrives.day_number() - due.day_number(), 0)
+}
+
+// The quote is allowed and delivers the need, and each figure and date follows the provider's
+// terms.
+spec fn is_right(quote: Quote, request: Request, provider: Provider) -> Bool {
+  count = quote.transfers.size
+  if not allows(request, provider, count) { return false }
+  first = quote.transfers[0]
+  last = quote.transfers[count - 1]
+  quote.breakdown.delivered >= request.need
+    and follows(first.receipt, provider.tariff)
+    and adds_up(first.receipt)
+    and is_sum(quote.breakdown, first.receipt, count, provider.tariff)
+    and quote.surplus.units == quote.breakdown.delivered.units - request.need.units
+    and quote.timeline.accepted == first.accepted
+    and quote.timeline.ready == last.ready
+    and is_collected(quote.timeline, provider.schedule, request.sent)
+    and quote.days_late == lateness(quote.timeline, request.due)
+    and every earlier, transfer in quote.transfers {
+      transfer.receipt == first.receipt
+        and is_processed(
+          transfer.accepted, transfer.ready, provider.schedule, request.sent, earlier,
+        )
     }
-    :never_arrives => every dates: Timeline {
-      not keeps_to(dates, provider.schedule, request.sent, 0)
+}
+
+// No allowed split that delivers the need would rank above the quote. One that ties on these three
+// is the same split.
+spec fn is_best(quote: Quote, request: Request, provider: Provider) -> Bool {
+  every count: Int {
+    if allows(request, provider, count) { is_unbeaten_by(count, quote, request, provider) }
+  }
+}
+
+spec fn is_unbeaten_by(count: Int, quote: Quote, request: Request, provider: Provider) -> Bool {
+  every amount: Int {
+    every dates: Timeline {
+      if delivers(provider.tariff, amount, count, request.need.units)
+          and keeps_to(dates, provider.schedule, request.sent, count - 1) {
+        (quote.days_late, quote.breakdown.amount, quote.transfers.size)
+          <= (lateness(dates, request.due), count * amount, count)
+      }
     }
   }
 }
 
-fn make_quote(request: Request, provider: Provider, position: Size) -> Quote fails Reason {
+spec fn can_deliver(count: Int, request: Request, provider: Provider) -> Bool {
+  allows(request, provider, count)
+    and any amount: Int { delivers(provider.tariff, amount, count, request.need.units) }
+}
+
+spec fn is_true(reason: Reason, request: Request, provider: Provider) -> Bool {
+  match reason {
+    :beyond_limits => every count: Int { not can_deliver(count, request, provider) }
+    :never_arrives => (any count: Int { can_deliver(count, request, provider) })
+      and every count: Int {
+        if can_deliver(count, request, provider) {
+          every dates: Timeline {
+            not keeps_to(dates, provider.schedule, request.sent, count - 1)
+          }
+        }
+      }
+  }
+}
+
+// Takes the smallest amount for each allowed number of transfers, and keeps the one that ranks
+// best.
+fn best_quote(request: Request, provider: Provider, position: Size) -> Quote fails Reason {
   claim if succeeds {
-    result.provider == position and is_right(result, request, provider)
+    result.provider == position
+      and is_right(result, request, provider)
+      and is_best(result, request, provider)
   }
 
   claim if fails :beyond_limits { is_true(:beyond_limits, request, provider) }
   claim if fails :never_arrives { is_true(:never_arrives, request, provider) }
 
-  amount = smallest_amount(provider.tariff, request.need) else fail :beyond_limits
-  breakdown = work_forward(provider.tariff, amount) catch _ { panic("this amount can be sent") }
-  dates = timelines(provider.schedule, request.sent, 1).first() else fail :never_arrives
+  most = if provider.schedule.transfers_per_day is none { 1 } else { request.max_transfers }
+  amounts = List.filled_by(most, last => smallest_amount(provider.tariff, request.need, last + 1))
+  if amounts.all(amount => amount is none) { fail :beyond_limits }
+
+  dates = timelines(provider.schedule, request.sent, most)
+  var best: Quote? = none
+  for last in 0..dates.size {
+    amount = amounts[last] else continue
+    quote = make_quote(request, provider, position, amount, dates[..last + 1])
+    if best is some(other) and not ranks_above(quote, other) { continue }
+    best = quote
+  }
+
+  best else fail :never_arrives
+}
+
+// Quotes one transfer of `amount` for each of `dates`.
+fn make_quote(
+  request: Request,
+  provider: Provider,
+  position: Size,
+  amount: Amount,
+  dates: [Timeline],
+) -> Quote {
+  proved require allows(request, provider, dates.size)
+  proved require delivers(provider.tariff, amount, dates.size, request.need.units)
+  proved require every earlier, each in dates {
+    keeps_to(each, provider.schedule, request.sent, earlier)
+  }
+
+  claim result.provider == position and is_right(result, request, provider)
+  claim result.transfers.size == dates.size and result.breakdown.amount == dates.size * amount
+  claim result.days_late == lateness(dates[dates.size - 1], request.due)
+
+  one = receipt(provider.tariff, amount) catch _ { panic("this amount can be sent") }
+  breakdown = work_forward(provider.tariff, amount, dates.size) catch _ {
+    panic("these deliver the need")
+  }
+
+  last = dates[dates.size - 1]
   Quote {
     provider: position,
+    transfers: dates.map(each => Transfer {
+      receipt: one,
+      accepted: each.accepted,
+      ready: each.ready,
+    }),
     breakdown,
     surplus: breakdown.delivered - request.need,
-    timeline: dates,
-    days_late: max(time.days_between(request.due, dates.arrives), 0),
+    timeline: Timeline { ..last, accepted: dates[0].accepted },
+    days_late: max(time.days_between(request.due, last.arrives), 0),
   }
 }
 
 // The whole order that README.md gives, as a key whose first part to differ decides. It's written
 // from the dates and the rupees that a caller sees, and shares nothing with `ranks_above`.
-spec fn rank(quote: Quote, due: Date) -> (Int, Int, Int, Int, Int) {
+spec fn rank(quote: Quote, due: Date) -> (Int, Int, Int, Int, Int, Int) {
   arrives = quote.timeline.arrives.day_number()
-  lateness = max(arrives - due.day_number(), 0)
-  (lateness, quote.breakdown.amount, -quote.breakdown.delivered.units, arrives, quote.provider)
+  late = lateness(quote.timeline, due)
+  sums = quote.breakdown
+  (late, sums.amount, quote.transfers.size, -sums.delivered.units, arrives, quote.provider)
 }
 
 // Quotes that are in time come first, cheapest first. Late ones follow, least late first. At the
-// same price, the quote that delivers more wins, and then the one that arrives sooner.
+// same price, fewer transfers win, then more rupees delivered, and then the sooner arrival.
 fn ranks_above(a: Quote, b: Quote) -> Bool {
   if a.days_late != b.days_late { return a.days_late < b.days_late }
   if a.breakdown.amount != b.breakdown.amount { return a.breakdown.amount < b.breakdown.amount }
+  if a.transfers.size != b.transfers.size { return a.transfers.size < b.transfers.size }
   if a.surplus != b.surplus { return a.surplus > b.surplus }
   a.timeline.arrives.day_number() < b.timeline.arrives.day_number()
 }
@@ -108,7 +218,9 @@ pub data Comparison { quotes: List<Quote>, unavailable: List<Unavailable> }
 export fn compare(request: Request, providers: [Provider]) -> Comparison {
   claim terminates
   claim every quote in result.quotes {
-    quote.provider < providers.size and is_right(quote, request, providers[quote.provider])
+    quote.provider < providers.size
+      and is_right(quote, request, providers[quote.provider])
+      and is_best(quote, request, providers[quote.provider])
   }
 
   claim every left_out in result.unavailable {
@@ -153,7 +265,7 @@ export fn compare(request: Request, providers: [Provider]) -> Comparison {
         and every earlier in 0..later { quotes[earlier].provider < quotes[later].provider }
     }
 
-    quote = make_quote(request, provider, position) catch reason {
+    quote = best_quote(request, provider, position) catch reason {
       unavailable.push(Unavailable { provider: position, reason })
       continue
     }

@@ -1,5 +1,5 @@
 import ./money { Fee, Rate }
-import ./schedule { Calendar }
+import ./schedule { Calendar, TransfersPerDay }
 import ./tariff { FeeBand }
 
 fn january(day: time.Day) -> Date { Date { year: 2027, month: 1, day } }
@@ -128,4 +128,68 @@ test "a date that is worked out may be later than any that can be supplied" {
   quote = compare(Request { need: 50_000, sent: last, due: last }, [plain(2, 0)]).quotes[0]
   expect quote.breakdown.amount == 1393 and quote.days_late == 2
   expect quote.timeline.arrives == Date { year: 2070, month: 1, day: 2 }
+}
+
+fn Provider.accepting(self, per_day: TransfersPerDay) -> Provider {
+  Provider { ..self, schedule: Schedule { ..@schedule, transfers_per_day: per_day } }
+}
+
+fn at_most(max_transfers: TransferCount, need: Sum) -> Request {
+  Request { ..school_fees(), need, max_transfers }
+}
+
+// Each quote's provider, its count of transfers and the amount of each.
+fn splits(request: Request, providers: [Provider]) -> List<(Int, Int, Int)> {
+  compare(request, providers).quotes
+    .map(quote => (quote.provider, quote.transfers.size, quote.transfers[0].receipt.amount))
+}
+
+test "a split lists its transfers, and is accepted with the first and ready with the last" {
+  offer = provider(10, 1).accepting(2)
+  quote = compare(at_most(10, 200_000), [offer]).quotes[0]
+  one = receipt(offer.tariff, 1677)
+  expect quote.transfers == [
+    Transfer { receipt: one, accepted: january(7), ready: january(8) },
+    Transfer { receipt: one, accepted: january(7), ready: january(8) },
+    Transfer { receipt: one, accepted: january(8), ready: january(9) },
+  ]
+
+  expect quote.breakdown == work_forward(offer.tariff, 1677, 3) and quote.surplus == 40
+  expect quote.timeline == Timeline {
+    accepted: january(7),
+    ready: january(9),
+    collected: january(9),
+    arrives: january(9),
+  }
+}
+
+test "a split has to be allowed by both the worker and the provider" {
+  (most, offer) = each((2, provider(10, 0).accepting(5)), (10, provider(10, 0)))
+  expect compare(at_most(most, 200_000), [offer]).unavailable[0].reason == :beyond_limits
+}
+
+test "at the same total, fewer transfers win" {
+  expect splits(at_most(10, 40_000), [provider(0, 0).accepting(10)]) == [(0, 1, 1000)]
+}
+
+test "a cheaper split is passed over only if it would be more days late" {
+  (due, count, amount) = each((10, 4, 250), (9, 2, 505), (8, 2, 505), (7, 1, 1050), (1, 1, 1050))
+  bands: List<FeeBand> = [
+    FeeBand { from: 1, to: 250 },
+    FeeBand { from: 251, to: 600, flat: 5 },
+    FeeBand { from: 601, to: 2000, flat: 50 },
+  ]
+
+  daily = provider(0, 0).accepting(1)
+  offer = Provider { ..daily, tariff: Tariff { ..daily.tariff, bands } }
+  request = Request { ..at_most(10, 40_000), due: january(due) }
+  expect splits(request, [offer]) == [(0, count, amount)]
+}
+
+test "a provider never arrives if every split that delivers enough would be after the year 9999" {
+  days = time.days_between(january(8), Date { year: 9999, month: 12, day: 31 })
+  offer = provider(0, days).accepting(1)
+  expect splits(at_most(3, 160_000), [offer]) == [(0, 2, 2000)]
+  expect compare(at_most(3, 160_001), [offer]).unavailable[0].reason == :never_arrives
+  expect compare(at_most(3, 240_001), [offer]).unavailable[0].reason == :beyond_limits
 }

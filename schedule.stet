@@ -111,22 +111,38 @@ pub data Schedule {
 
 pub data Timeline { accepted: Date, ready: Date, collected: Date, arrives: Date }
 
-// The business days that fill up before a transfer's turn, if `earlier` others go first.
-pub spec fn days_filled(schedule: Schedule, earlier: Int) -> Int {
-  earlier / (schedule.transfers_per_day else 1)
+// The provider accepts a transfer once the `earlier` ones have filled as many business days as they
+// can, and has it ready its processing days after that.
+pub spec fn is_processed(
+  accepted: Date,
+  ready: Date,
+  schedule: Schedule,
+  sent: Date,
+  earlier: Int,
+) -> Bool {
+  office = schedule.business_days
+  filled = earlier / (schedule.transfers_per_day else 1)
+  is_open_day_after(office, sent.day_number(), filled, accepted.day_number())
+    and is_open_day_after(
+      office,
+      accepted.day_number(),
+      schedule.processing_days,
+      ready.day_number(),
+    )
+}
+
+// The family collects on the first day that they can, and then makes the trip home.
+pub spec fn is_collected(dates: Timeline, schedule: Schedule, sent: Date) -> Bool {
+  collected = dates.collected.day_number()
+  reached = sent.day_number() + schedule.trip_days
+  is_open_day_after(schedule.pickup_days, max(dates.ready.day_number(), reached), 0, collected)
+    and dates.arrives.day_number() == collected + schedule.trip_days
 }
 
 // Each step is on the first day that the schedule allows it, if `earlier` transfers go first.
 pub spec fn keeps_to(dates: Timeline, schedule: Schedule, sent: Date, earlier: Int) -> Bool {
-  accepted = dates.accepted.day_number()
-  ready = dates.ready.day_number()
-  collected = dates.collected.day_number()
-  reached = sent.day_number() + schedule.trip_days
-  waited = days_filled(schedule, earlier)
-  is_open_day_after(schedule.business_days, sent.day_number(), waited, accepted)
-    and is_open_day_after(schedule.business_days, accepted, schedule.processing_days, ready)
-    and is_open_day_after(schedule.pickup_days, max(ready, reached), 0, collected)
-    and dates.arrives.day_number() == collected + schedule.trip_days
+  is_processed(dates.accepted, dates.ready, schedule, sent, earlier)
+    and is_collected(dates, schedule, sent)
 }
 
 // Follows `count` transfers that are sent from `sent` on, in order. Each timeline has the family

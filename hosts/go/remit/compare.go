@@ -4,15 +4,17 @@ package remit
 import "C"
 
 import (
+	"cmp"
 	"fmt"
 	"unsafe"
 )
 
 // Request says that the family has to be home with Need by the end of Due, and that the worker can
-// pay on Sent.
+// pay from Sent on.
 type Request struct {
-	Need      Rupees
-	Sent, Due Date
+	Need         Rupees
+	Sent, Due    Date
+	MaxTransfers int // The most that the worker will make, from 1 to 10. With 0, it's 1.
 }
 
 // Provider is one way to send the money. List a firm that has several once for each.
@@ -94,9 +96,10 @@ func compare(request Request, providers []Provider) (Comparison, error) {
 	defer c.end()
 
 	asked := C.remit_Request{
-		need: C.int64_t(request.Need.units),
-		sent: c.date(request.Sent),
-		due:  c.date(request.Due),
+		need:          C.int64_t(request.Need.units),
+		sent:          c.date(request.Sent),
+		due:           c.date(request.Due),
+		max_transfers: C.int64_t(cmp.Or(request.MaxTransfers, 1)),
 	}
 	var lent C.remit_ProviderSlice
 	lent.data, lent.size = lend(c, providers, func(p Provider) C.remit_Provider {

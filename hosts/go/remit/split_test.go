@@ -58,3 +58,14 @@ func TestADailyCountOutOfRangeMakesItsProviderInvalid(t *testing.T) {
 		}
 	}
 }
+
+func TestMaxTransfersOutOfRangeIsAnInvalidRequest(t *testing.T) {
+	request, all := sample(t)
+	for _, request.MaxTransfers = range []int{-1, 11, 1<<32 + 2} {
+		for _, listed := range [][]Provider{all, nil} {
+			if _, err := Compare(request, listed); err == nil || !strings.HasPrefix(err.Error(), "invalid request") {
+				t.Errorf("%d with %d providers: got %v", request.MaxTransfers, len(listed), err)
+			}
+		}
+	}
+}

@@ -27,13 +27,23 @@ type Provider struct {
 	Schedule Schedule
 }
 
-// Quote is the smallest whole amount that delivers the need through one provider.
+// Quote is the best way to deliver the need through one provider, in one transfer or several equal ones.
 type Quote struct {
 	Provider int // The provider's position in the caller's list.
 	Breakdown
-	Surplus Rupees // How much more than the need is delivered.
-	Timeline
-	DaysLate int // This is 0 if the money arrives in time.
+	Surplus   Rupees     // How much more than the need is delivered.
+	Timeline             // Accepted is the first transfer's, and Ready is the last's.
+	DaysLate  int        // This is 0 if the money arrives in time.
+	Transfers []Transfer // In order. There is always at least one.
+}
+
+// Transfer is one of a quote's transfers. Its lines mean what Breakdown's do, for this transfer alone.
+type Transfer struct {
+	Amount                                 int64
+	FlatFee, PercentFee, Exchanged         Riyals
+	Rate                                   Rate
+	Converted, Rounding, Payout, PickupFee Rupees
+	Accepted, Ready                        Date
 }
 
 // Reason says why a provider has no quote.
@@ -121,10 +131,31 @@ func compare(request Request, providers []Provider) (Comparison, error) {
 			Surplus:   Rupees{int64(q.surplus)},
 			Timeline:  goTimeline(q.timeline),
 			DaysLate:  int(q.days_late),
+			Transfers: goTransfers(q.transfers),
 		})
 	}
 	for _, u := range unsafe.Slice(result.unavailable.data, result.unavailable.size) {
 		comparison.Unavailable = append(comparison.Unavailable, Unavailable{int(u.provider), reasons[u.reason]})
 	}
 	return comparison, nil
+}
+
+func goTransfers(list C.remit_TransferList) []Transfer {
+	transfers := make([]Transfer, list.size)
+	for i, t := range unsafe.Slice(list.data, list.size) {
+		transfers[i] = Transfer{
+			Amount:     int64(t.receipt.amount),
+			FlatFee:    Riyals{int64(t.receipt.flat_fee)},
+			PercentFee: Riyals{int64(t.receipt.percent_fee)},
+			Exchanged:  Riyals{int64(t.receipt.exchanged)},
+			Rate:       Rate{int64(t.receipt.rate)},
+			Converted:  Rupees{int64(t.receipt.converted)},
+			Rounding:   Rupees{int64(t.receipt.rounding)},
+			Payout:     Rupees{int64(t.receipt.payout)},
+			PickupFee:  Rupees{int64(t.receipt.pickup_fee)},
+			Accepted:   goDate(t.accepted),
+			Ready:      goDate(t.ready),
+		}
+	}
+	return transfers
 }

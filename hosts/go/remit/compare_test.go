@@ -39,12 +39,14 @@ func TestEveryPartOfAComparisonComesBack(t *testing.T) {
 			Breakdown: must(WorkForward(providers()[2].Tariff, 1447)),
 			Surplus:   rupees("35"),
 			Timeline:  Timeline{january(8), january(8), january(8), january(8)},
+			Transfers: []Transfer{transferOf(providers()[2].Tariff, 1447, january(8), january(8))},
 		}, {
 			Provider:  0,
 			Breakdown: must(WorkForward(stepped(), 1401)),
 			Surplus:   rupees("5"),
 			Timeline:  Timeline{january(10), january(12), january(13), january(14)},
 			DaysLate:  2,
+			Transfers: []Transfer{transferOf(stepped(), 1401, january(10), january(12))},
 		}},
 		Unavailable: []Unavailable{{1, BeyondLimits}, {3, NeverArrives}},
 	}
@@ -132,9 +134,10 @@ func TestEachCallerGetsItsOwnAnswerAndItsOwnError(t *testing.T) {
 		request, valid, invalid := schoolFees(), providers()[:3], providers()
 		request.Need.units += int64(i) * 10_000
 		valid[0].Schedule.BusinessDays.Holidays = []Date{january(8 + i)}
+		request.MaxTransfers, valid[1].Schedule.TransfersPerDay = i%5, 1+i%2
 		spoilers[i%len(spoilers)](&invalid[i/len(spoilers)])
 		want := plainCompare(request, valid)
-		lines := want.Quotes[0].Breakdown
+		best := want.Quotes[0]
 		_, wantErr := Compare(request, invalid)
 
 		callers.Add(1)
@@ -147,7 +150,7 @@ func TestEachCallerGetsItsOwnAnswerAndItsOwnError(t *testing.T) {
 				if _, err := Compare(request, invalid); err == nil || err.Error() != wantErr.Error() {
 					t.Errorf("caller %d: got %v, want %v", i, err, wantErr)
 				}
-				if got, err := WorkForward(valid[want.Quotes[0].Provider].Tariff, lines.Amount); err != nil || got != lines {
+				if got, err := WorkForwardSplit(valid[best.Provider].Tariff, best.Transfers[0].Amount, len(best.Transfers)); err != nil || got != best.Breakdown {
 					t.Errorf("caller %d: got %+v, %v", i, got, err)
 				}
 				if err != nil || !reflect.DeepEqual(got, want) {

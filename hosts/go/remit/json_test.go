@@ -14,7 +14,10 @@ func TestAQuoteIsWrittenAsJSONWithTheSameFigures(t *testing.T) {
 	want := `{"Provider":0,"Amount":1401,"FlatFee":20.00,"PercentFee":3.51,"Exchanged":1377.49,"Rate":36.542500,` +
 		`"Converted":50336.92,"Rounding":6.92,"Payout":50330.00,"PickupFee":100.00,"TripCost":350.00,` +
 		`"Delivered":49880.00,"Surplus":5.00,"Accepted":"2027-01-10","Ready":"2027-01-12",` +
-		`"Collected":"2027-01-13","Arrives":"2027-01-14","DaysLate":2}`
+		`"Collected":"2027-01-13","Arrives":"2027-01-14","DaysLate":2,` +
+		`"Transfers":[{"Amount":1401,"FlatFee":20.00,"PercentFee":3.51,"Exchanged":1377.49,"Rate":36.542500,` +
+		`"Converted":50336.92,"Rounding":6.92,"Payout":50330.00,"PickupFee":100.00,` +
+		`"Accepted":"2027-01-10","Ready":"2027-01-12"}]}`
 	if got := must(json.Marshal(quoteFor(providers()[0].Schedule))); string(got) != want {
 		t.Errorf("got %s", got)
 	}

@@ -14,16 +14,16 @@ import (
 // call the library, or the code that carries values to it.
 
 // plainTransfer works out one transfer's lines, down to its pickup fee.
-func plainTransfer(t Tariff, amount int64) (Breakdown, error) {
+func plainTransfer(t Tariff, amount int64) (Transfer, error) {
 	if amount < t.MinAmount {
-		return Breakdown{}, BelowMinimum
+		return Transfer{}, BelowMinimum
 	}
 	if amount > t.MaxAmount {
-		return Breakdown{}, AboveMaximum
+		return Transfer{}, AboveMaximum
 	}
 	at := slices.IndexFunc(t.Bands, func(b FeeBand) bool { return b.From <= amount && amount <= b.To })
 	if at < 0 {
-		return Breakdown{}, NoFeeBand
+		return Transfer{}, NoFeeBand
 	}
 	band := t.Bands[at]
 	percentFee := (amount*band.Percent.units + 99) / 100
@@ -34,13 +34,19 @@ func plainTransfer(t Tariff, amount int64) (Breakdown, error) {
 		payout = converted / step * step
 	}
 	if t.MaxPayout != nil && payout > t.MaxPayout.units {
-		return Breakdown{}, PayoutTooLarge
+		return Transfer{}, PayoutTooLarge
 	}
-	return Breakdown{
+	return Transfer{
 		Amount: amount, FlatFee: band.Flat, PercentFee: Riyals{percentFee}, Exchanged: Riyals{exchanged},
 		Rate: t.Rate, Converted: Rupees{converted}, Rounding: Rupees{converted - payout}, Payout: Rupees{payout},
 		PickupFee: t.PickupFee,
 	}, nil
+}
+
+func transferOf(t Tariff, amount int64, accepted, ready Date) Transfer {
+	transfer := must(plainTransfer(t, amount))
+	transfer.Accepted, transfer.Ready = accepted, ready
+	return transfer
 }
 
 func plainForward(t Tariff, amount int64, count int) (Breakdown, error) {
@@ -66,32 +72,47 @@ func plainForward(t Tariff, amount int64, count int) (Breakdown, error) {
 	return sums, nil
 }
 
-func plainSmallest(t Tariff, need Rupees) (Breakdown, bool) {
+func plainSmallest(t Tariff, need Rupees, count int) (int64, bool) {
 	for amount := int64(1); amount <= t.MaxAmount; amount++ {
-		if lines, err := plainForward(t, amount, 1); err == nil && lines.Delivered.units >= need.units {
-			return lines, true
+		if sums, err := plainForward(t, amount, count); err == nil && sums.Delivered.units >= need.units {
+			return amount, true
 		}
 	}
-	return Breakdown{}, false
+	return 0, false
 }
 
-func plainTimeline(s Schedule, sent Date) Timeline {
-	firstOpen := func(c Calendar, day Date) Date {
-		for slices.Contains(c.Weekend, day.midnight().Weekday()) || slices.Contains(c.Holidays, day) {
-			day = day.plus(1)
+func firstOpen(c Calendar, day Date) Date {
+	for slices.Contains(c.Weekend, day.midnight().Weekday()) || slices.Contains(c.Holidays, day) {
+		day = day.plus(1)
+	}
+	return day
+}
+
+func plainQuote(request Request, provider Provider, position int, amount int64, count int) Quote {
+	q := Quote{Provider: position, Breakdown: must(plainForward(provider.Tariff, amount, count))}
+	q.Surplus = Rupees{q.Delivered.units - request.Need.units}
+
+	s := provider.Schedule
+	accepted, madeThatDay := firstOpen(s.BusinessDays, request.Sent), 0
+	for range count {
+		ready := accepted
+		for range s.ProcessingDays {
+			ready = firstOpen(s.BusinessDays, ready.plus(1))
 		}
-		return day
+		q.Transfers = append(q.Transfers, transferOf(provider.Tariff, amount, accepted, ready))
+		if madeThatDay++; madeThatDay == s.TransfersPerDay {
+			accepted, madeThatDay = firstOpen(s.BusinessDays, accepted.plus(1)), 0
+		}
 	}
-	accepted := firstOpen(s.BusinessDays, sent)
-	ready := accepted
-	for range s.ProcessingDays {
-		ready = firstOpen(s.BusinessDays, ready.plus(1))
+
+	q.Accepted, q.Ready = q.Transfers[0].Accepted, q.Transfers[count-1].Ready
+	q.Collected = firstOpen(s.PickupDays, request.Sent.plus(int(s.TripDays)))
+	for q.Collected.midnight().Before(q.Ready.midnight()) {
+		q.Collected = firstOpen(s.PickupDays, q.Collected.plus(1))
 	}
-	collected := firstOpen(s.PickupDays, sent.plus(int(s.TripDays)))
-	for collected.midnight().Before(ready.midnight()) {
-		collected = firstOpen(s.PickupDays, collected.plus(1))
-	}
-	return Timeline{accepted, ready, collected, collected.plus(int(s.TripDays))}
+	q.Arrives = q.Collected.plus(int(s.TripDays))
+	q.DaysLate = max(int(q.Arrives.midnight().Sub(request.Due.midnight())/(24*time.Hour)), 0)
+	return q
 }
 
 // plainOrder compares two quotes by each rule of the ranking, in the order that they apply.
@@ -99,6 +120,7 @@ func plainOrder(a, b Quote) []int {
 	return []int{
 		cmp.Compare(a.DaysLate, b.DaysLate),
 		cmp.Compare(a.Amount, b.Amount),
+		cmp.Compare(len(a.Transfers), len(b.Transfers)),
 		cmp.Compare(b.Delivered.units, a.Delivered.units),
 		a.Arrives.midnight().Compare(b.Arrives.midnight()),
 		cmp.Compare(a.Provider, b.Provider),
@@ -106,18 +128,21 @@ func plainOrder(a, b Quote) []int {
 }
 
 func plainCompare(request Request, providers []Provider) (comparison Comparison) {
+	byRank := func(a, b Quote) int { return cmp.Or(plainOrder(a, b)...) }
 	for i, provider := range providers {
-		lines, ok := plainSmallest(provider.Tariff, request.Need)
-		if !ok {
+		var options []Quote
+		for count := 1; count == 1 || count <= request.MaxTransfers && provider.Schedule.TransfersPerDay > 0; count++ {
+			if amount, ok := plainSmallest(provider.Tariff, request.Need, count); ok {
+				options = append(options, plainQuote(request, provider, i, amount, count))
+			}
+		}
+		if len(options) == 0 {
 			comparison.Unavailable = append(comparison.Unavailable, Unavailable{i, BeyondLimits})
 			continue
 		}
-		dates := plainTimeline(provider.Schedule, request.Sent)
-		late := max(int(dates.Arrives.midnight().Sub(request.Due.midnight())/(24*time.Hour)), 0)
-		surplus := Rupees{lines.Delivered.units - request.Need.units}
-		comparison.Quotes = append(comparison.Quotes, Quote{i, lines, surplus, dates, late})
+		comparison.Quotes = append(comparison.Quotes, slices.MinFunc(options, byRank))
 	}
-	slices.SortFunc(comparison.Quotes, func(a, b Quote) int { return cmp.Or(plainOrder(a, b)...) })
+	slices.SortFunc(comparison.Quotes, byRank)
 	return comparison
 }
 
@@ -177,12 +202,31 @@ func randomMarket(r *rand.Rand) (Request, []Provider) {
 	return request, providers
 }
 
+// seededMarket allows splits for every other seed, and then often needs more than one transfer can carry.
+func seededMarket(seed uint64) (Request, []Provider) {
+	r := rand.New(rand.NewPCG(seed/2, 0))
+	request, providers := randomMarket(r)
+	if seed%2 == 1 {
+		request.MaxTransfers = 1 + r.IntN(10)
+		request.Need.units += oneOf(r, 0, r.Int64N(4_000_000))
+	}
+	if seed%4 == 1 {
+		// With no flat fee, providers whose limits differ often tie on the total but not on the count.
+		for i := range providers {
+			providers[i].Tariff.Bands = []FeeBand{{From: 1, To: 300}}
+			providers[i].Tariff.MaxAmount = 40 + r.Int64N(260)
+		}
+	}
+	return request, providers
+}
+
 func TestCompareAgreesWithAPlainVersion(t *testing.T) {
-	var decidedBy [5]int
-	for seed := range uint64(2000) {
+	var decidedBy [6]int
+	var quotesByCount [10]int
+	for seed := range uint64(4000) {
 		// Each side gets its own copy, in case the code under test changes what it's given.
-		request, providers := randomMarket(rand.New(rand.NewPCG(seed, 0)))
-		_, untouched := randomMarket(rand.New(rand.NewPCG(seed, 0)))
+		request, providers := seededMarket(seed)
+		_, untouched := seededMarket(seed)
 		want := plainCompare(request, untouched)
 		if got, err := Compare(request, providers); err != nil || !reflect.DeepEqual(got, want) {
 			t.Fatalf("seed %d: %+v\nfrom %+v\ngot  %+v, %v\nwant %+v", seed, request, untouched, got, err, want)
@@ -194,6 +238,12 @@ func TestCompareAgreesWithAPlainVersion(t *testing.T) {
 			rules := plainOrder(want.Quotes[i-1], want.Quotes[i])
 			decidedBy[slices.Index(rules, -1)]++
 		}
+		for _, quote := range want.Quotes {
+			quotesByCount[len(quote.Transfers)-1]++
+		}
+	}
+	if slices.Min(quotesByCount[:]) < 20 {
+		t.Errorf("some count of transfers was hardly quoted: %v", quotesByCount)
 	}
 	if slices.Min(decidedBy[:]) < 100 {
 		t.Errorf("some rule of the ranking was hardly tried: %v", decidedBy)

@@ -51,6 +51,8 @@ func TestMemoryStaysLevelHoweverACallEnds(t *testing.T) {
 		Sent: must(remit.ParseDate("2027-01-07")),
 		Due:  must(remit.ParseDate("2027-01-10")),
 	}
+	split := request
+	split.Need, split.MaxTransfers = must(remit.ParseRupees("185000")), 10
 	tooLate := request
 	tooLate.Due = must(remit.ParseDate("2083-09-26"))
 	noRate, noSuchWeekday := slices.Clone(sample), slices.Clone(sample)
@@ -69,6 +71,7 @@ func TestMemoryStaysLevelHoweverACallEnds(t *testing.T) {
 		fails bool
 	}{
 		{"a comparison", compare(request, sample), false},
+		{"a comparison of splits", compare(split, sample), false},
 		{"an invalid request", compare(tooLate, sample), true},
 		{"a provider that the library refuses", compare(request, noRate), true},
 		{"a provider that Go can't convert", compare(request, noSuchWeekday), true},

@@ -62,6 +62,30 @@ func TestTheLargestSumOverTheLongestTime(t *testing.T) {
 	}
 }
 
+func TestTheLargestSplitOverTheLongestTime(t *testing.T) {
+	tariff := unlimited()
+	tariff.Rate, tariff.PickupFee, tariff.TripCost = must(ParseRate("1000")), rupees("8000000000"), rupees("10000000000")
+	request := Request{Need: rupees("10000000000"), Sent: Date{0, 1, 1}, Due: Date{2069, 12, 31}, MaxTransfers: 10}
+	comparison := must(Compare(request, []Provider{
+		{"", tariff, Schedule{ProcessingDays: 3_652_415, TransfersPerDay: 1}},
+		{"", tariff, Schedule{ProcessingDays: 3_652_416, TransfersPerDay: 1}},
+	}))
+	quote := comparison.Quotes[0]
+	if quote.Amount != 100_000_000 || quote.Breakdown != must(plainForward(tariff, 10_000_000, 10)) ||
+		quote.Delivered != request.Need || quote.Arrives != (Date{9999, 12, 31}) ||
+		!reflect.DeepEqual(comparison.Unavailable, []Unavailable{{1, NeverArrives}}) {
+		t.Errorf("got %+v", comparison)
+	}
+}
+
+func BenchmarkFiftyProvidersInUpToTenTransfers(b *testing.B) {
+	request, all := schoolFees(), market(50, 20, 50)
+	request.MaxTransfers = 10
+	for b.Loop() {
+		must(Compare(request, all))
+	}
+}
+
 func BenchmarkFiftyProviders(b *testing.B) {
 	request, all := schoolFees(), market(50, 20, 50)
 	for b.Loop() {

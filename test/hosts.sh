@@ -15,8 +15,10 @@ trap 'rm -r "$scratch"' EXIT
 go build -buildvcs=false -o "$scratch/quotes" ./cmd/quotes
 "$scratch/quotes" providers.json 50000 2027-01-07 2027-01-10 >"$scratch/out"
 diff cmd/quotes/testdata/school_fees.txt "$scratch/out"
+"$scratch/quotes" providers.json 185000 2027-01-07 2027-01-10 2 >"$scratch/out"
+diff cmd/quotes/testdata/split.txt "$scratch/out"
 
-# Takes a pattern for the reason, and then the need and the two dates.
+# Takes a pattern for the reason, and then the arguments that follow the providers.
 expect_refusal() {
   reason=$1
   shift
@@ -31,3 +33,5 @@ expect_refusal '^quotes: invalid request' 0 2027-01-07 2027-01-10
 calendar='dates must be Gregorian and before 2070.*Bikram Sambat'
 expect_refusal "$calendar" 50000 2027-01-07 2083-09-26
 expect_refusal "$calendar" 50000 2083-09-23 2027-01-10
+expect_refusal 'number of transfers' 185000 2027-01-07 2027-01-10 two
+expect_refusal '^quotes: invalid request.*TransferCount' 185000 2027-01-07 2027-01-10 11

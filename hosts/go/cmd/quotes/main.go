@@ -8,6 +8,7 @@ import (
 	"fmt"
 	"io"
 	"os"
+	"strconv"
 
 	"remit/remit"
 )
@@ -20,18 +21,19 @@ func main() {
 }
 
 func run(args []string, out io.Writer) error {
-	if len(args) != 4 {
-		return errors.New("usage: quotes PROVIDERS.json RUPEES SEND-DATE DUE-DATE")
+	if len(args) != 4 && len(args) != 5 {
+		return errors.New("usage: quotes PROVIDERS.json RUPEES SEND-DATE DUE-DATE [MAX-TRANSFERS]")
 	}
 	providers, providersErr := readProviders(args[0])
 	need, needErr := remit.ParseRupees(args[1])
 	sent, sentErr := remit.ParseDate(args[2])
 	due, dueErr := remit.ParseDate(args[3])
-	if err := errors.Join(providersErr, needErr, sentErr, dueErr); err != nil {
+	most, mostErr := parseMaxTransfers(args[4:])
+	if err := errors.Join(providersErr, needErr, sentErr, dueErr, mostErr); err != nil {
 		return err
 	}
 
-	comparison, err := remit.Compare(remit.Request{Need: need, Sent: sent, Due: due}, providers)
+	comparison, err := remit.Compare(remit.Request{Need: need, Sent: sent, Due: due, MaxTransfers: most}, providers)
 	if err != nil {
 		return err
 	}
@@ -47,6 +49,18 @@ func run(args []string, out io.Writer) error {
 	}
 	_, err = page.WriteTo(out)
 	return err
+}
+
+// parseMaxTransfers reads the optional argument. The library checks its range.
+func parseMaxTransfers(optional []string) (int, error) {
+	if len(optional) == 0 {
+		return 1, nil
+	}
+	most, err := strconv.Atoi(optional[0])
+	if err != nil {
+		return 0, fmt.Errorf("%q isn't a number of transfers such as 2", optional[0])
+	}
+	return most, nil
 }
 
 func readProviders(path string) ([]remit.Provider, error) {
@@ -73,11 +87,32 @@ func printQuote(page *bytes.Buffer, q remit.Quote) {
 	} else if q.DaysLate > 1 {
 		verdict = fmt.Sprintf("%d DAYS LATE", q.DaysLate)
 	}
+	if len(q.Transfers) > 1 {
+		printSplit(page, q, verdict)
+		return
+	}
 	fmt.Fprintf(page, "   Hand over QAR %d. Arrives %v, %s.\n", q.Amount, q.Arrives, verdict)
-	fmt.Fprintf(page, "   QAR %d - %v flat fee - %v percentage fee = QAR %v, at %v\n",
-		q.Amount, q.FlatFee, q.PercentFee, q.Exchanged, q.Rate)
-	fmt.Fprintf(page, "   NPR %v - %v rounding = NPR %v paid out\n", q.Converted, q.Rounding, q.Payout)
+	printExchange(page, "   ", q.Transfers[0])
 	fmt.Fprintf(page, "   NPR %v - %v pickup fee - %v trip = NPR %v at home (%v over)\n",
 		q.Payout, q.PickupFee, q.TripCost, q.Delivered, q.Surplus)
 	fmt.Fprintf(page, "   Accepted %v, ready %v, collected %v\n", q.Accepted, q.Ready, q.Collected)
+}
+
+func printSplit(page *bytes.Buffer, q remit.Quote, verdict string) {
+	fmt.Fprintf(page, "   QAR %d in all, in %d separate transfers. Arrives %v, %s.\n", q.Amount, len(q.Transfers), q.Arrives, verdict)
+	for i, t := range q.Transfers {
+		fmt.Fprintf(page, "   Transfer %d: hand over QAR %d on %v\n", i+1, t.Amount, t.Accepted)
+		printExchange(page, "      ", t)
+		fmt.Fprintf(page, "      Ready %v, with a pickup fee of NPR %v\n", t.Ready, t.PickupFee)
+	}
+	fmt.Fprintf(page, "   NPR %v in all - %v pickup fees - %v trip = NPR %v at home (%v over)\n",
+		q.Payout, q.PickupFee, q.TripCost, q.Delivered, q.Surplus)
+	fmt.Fprintf(page, "   Collect them together on %v\n", q.Collected)
+}
+
+// printExchange shows how one transfer's amount becomes its payout.
+func printExchange(page *bytes.Buffer, indent string, t remit.Transfer) {
+	fmt.Fprintf(page, "%sQAR %d - %v flat fee - %v percentage fee = QAR %v, at %v\n",
+		indent, t.Amount, t.FlatFee, t.PercentFee, t.Exchanged, t.Rate)
+	fmt.Fprintf(page, "%sNPR %v - %v rounding = NPR %v paid out\n", indent, t.Converted, t.Rounding, t.Payout)
 }

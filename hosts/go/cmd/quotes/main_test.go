@@ -68,6 +68,30 @@ No quote from Too far: the money wouldn't arrive by the year 9999
 	}
 }
 
+func TestEachFigureOfASplitIsPrintedInItsOwnPlace(t *testing.T) {
+	daily := strings.Replace(distinct, `"TripDays": 2`, `"TripDays": 2, "TransfersPerDay": 1`, 1)
+	want := `NPR 185045.50 by 2027-01-15, sent on 2027-01-08
+
+1. Distinct
+   QAR 5132 in all, in 2 separate transfers. Arrives 2027-01-16, 1 DAY LATE.
+   Transfer 1: hand over QAR 2566 on 2027-01-10
+      QAR 2566 - 20.00 flat fee - 6.42 percentage fee = QAR 2539.58, at 36.542500
+      NPR 92802.60 - 2.60 rounding = NPR 92800.00 paid out
+      Ready 2027-01-12, with a pickup fee of NPR 100.00
+   Transfer 2: hand over QAR 2566 on 2027-01-12
+      QAR 2566 - 20.00 flat fee - 6.42 percentage fee = QAR 2539.58, at 36.542500
+      NPR 92802.60 - 2.60 rounding = NPR 92800.00 paid out
+      Ready 2027-01-13, with a pickup fee of NPR 100.00
+   NPR 185600.00 in all - 200.00 pickup fees - 350.00 trip = NPR 185050.00 at home (4.50 over)
+   Collect them together on 2027-01-14
+`
+	var out strings.Builder
+	err := run([]string{fileOf(t, "["+daily+"]"), "185045.5", "2027-01-08", "2027-01-15", "2"}, &out)
+	if err != nil || out.String() != want {
+		t.Errorf("got %v and\n%s", err, &out)
+	}
+}
+
 func TestAQuoteIsCalledInTimeOnlyUpToItsDueDate(t *testing.T) {
 	path := fileOf(t, "["+distinct+"]")
 	for due, verdict := range map[string]string{
@@ -123,10 +147,13 @@ func TestBadInputPrintsNoQuotes(t *testing.T) {
 func TestABadCommandLinePrintsNoQuotes(t *testing.T) {
 	path := fileOf(t, "["+distinct+"]")
 	for want, args := range map[string][]string{
-		"usage: quotes":  {path, "50000", "2027-01-08"},
-		"SEND-DATE":      {path, "50", "000", "2027-01-08", "2027-01-15"},
-		"isn't a date":   {path, "50000", "08-01-2027", "2027-01-15"},
-		"not-there.json": {"not-there.json", "50000", "2027-01-08", "2027-01-15"},
+		"usage: quotes":        {path, "50000", "2027-01-08"},
+		"SEND-DATE":            {path, "50", "000", "2027-01-08", "2027-01-15", "2"},
+		`"000" isn't a date`:   {path, "50", "000", "2027-01-08", "2027-01-15"},
+		`"two" isn't a number`: {path, "50000", "2027-01-08", "2027-01-15", "two"},
+		"valid TransferCount":  {path, "50000", "2027-01-08", "2027-01-15", "11"},
+		"isn't a date":         {path, "50000", "08-01-2027", "2027-01-15"},
+		"not-there.json":       {"not-there.json", "50000", "2027-01-08", "2027-01-15"},
 	} {
 		var out strings.Builder
 		if err := run(args, &out); err == nil || !strings.Contains(err.Error(), want) || out.Len() > 0 {

@@ -5,18 +5,22 @@
 // modules' claims are written in, so that a slip in one of those can't hide here too.
 
 import time { Date }
-import ./money { Amount }
-import ./remit { Provider, Request, compare }
-import ./schedule { Calendar }
+import ./money { Amount, TransferCount }
+import ./remit { Provider, Request, compare, in_order }
+import ./schedule { Calendar, Timeline, earlier_transfers_arrive }
 import ./tariff { Tariff, work_forward }
 
-// Working any quote's amount forward succeeds, and gives exactly the breakdown that was shown.
+// Working any quote's transfers forward succeeds, and gives exactly the breakdown that was shown.
 pub fn quotes_work_forward(request: Request, providers: [Provider]) -> Bool {
   claim never panics
   claim succeeds and result
 
   for quote in compare(request, providers).quotes {
-    again = work_forward(providers[quote.provider].tariff, quote.breakdown.amount)
+    again = work_forward(
+      providers[quote.provider].tariff,
+      quote.transfers[0].receipt.amount,
+      quote.transfers.size,
+    )
     if again != quote.breakdown { return false }
   }
 
@@ -24,16 +28,39 @@ pub fn quotes_work_forward(request: Request, providers: [Provider]) -> Bool {
 }
 
 // A worker who tries amounts for himself never finds that he was overcharged, or wrongly turned
-// away. If one leaves the family with enough, he was quoted no more than that.
-pub proof fn no_better_amount_is_missed(request: Request, providers: [Provider], amount: Amount) {
+// away. If as many transfers as he was quoted, or fewer, leave the family with enough, he was
+// quoted no more than their total. More transfers may be later, so `compare` itself has the claim
+// on those.
+pub proof fn no_better_amount_is_missed(
+  request: Request,
+  providers: [Provider],
+  amount: Amount,
+  count: TransferCount,
+) {
   claim every quote in compare(request, providers).quotes {
-    if work_forward(providers[quote.provider].tariff, amount) returns lines {
-      lines.delivered < request.need or quote.breakdown.amount <= amount
+    if count <= quote.transfers.size
+        and work_forward(providers[quote.provider].tariff, amount, count) returns lines {
+      lines.delivered < request.need or quote.breakdown.amount <= count * amount
+    }
+  } by {
+    last = quote.transfers.size - 1
+    dates = Timeline { ..quote.timeline, accepted: quote.transfers[last].accepted }
+    if count - 1 <= last {
+      earlier_transfers_arrive(
+        providers[quote.provider].schedule,
+        request.sent,
+        dates,
+        last,
+        count - 1,
+      )
     }
   }
 
   claim every left_out in compare(request, providers).unavailable {
-    if work_forward(providers[left_out.provider].tariff, amount) returns lines {
+    provider = providers[left_out.provider]
+    is_allowed = count <= request.max_transfers
+      and (count == 1 or provider.schedule.transfers_per_day is not none)
+    if is_allowed and work_forward(provider.tariff, amount, count) returns lines {
       lines.delivered < request.need or left_out.reason is :never_arrives
     }
   }
@@ -84,6 +111,8 @@ pub proof fn dates_can_be_trusted(request: Request, providers: [Provider]) {
     not is_closed(schedule.business_days, quote.timeline.accepted)
       and not is_closed(schedule.business_days, quote.timeline.ready)
       and not is_closed(schedule.pickup_days, quote.timeline.collected)
+  } by {
+    in_order(quote, providers[quote.provider], request, 0, quote.transfers.size - 1)
   }
 
   // No step comes before the one that it waits for, or takes fewer days than the schedule gives.
@@ -94,6 +123,8 @@ pub proof fn dates_can_be_trusted(request: Request, providers: [Provider]) {
       and dates.accepted.day_number() + schedule.processing_days <= dates.ready.day_number()
       and dates.ready <= dates.collected
       and dates.collected.day_number() + schedule.trip_days <= dates.arrives.day_number()
+  } by {
+    in_order(quote, providers[quote.provider], request, 0, quote.transfers.size - 1)
   }
 
   claim every quote in compare(request, providers).quotes {

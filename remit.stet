@@ -5,7 +5,8 @@ must not panic
 import time { Date }
 import ./money { Amount, Rupees, Sum, TransferCount }
 import ./schedule {
-  Schedule, SuppliedDate, Timeline, is_collected, is_processed, keeps_to, timelines,
+  Schedule, SuppliedDate, Timeline, counts_keep_order, dates_are_fixed, is_collected, is_processed,
+  keeps_to, timelines,
 }
 import ./tariff {
   Breakdown, Receipt, Tariff, adds_up, delivers, follows, is_sum, receipt, smallest_amount,
@@ -85,6 +86,32 @@ spec fn is_right(quote: Quote, request: Request, provider: Provider) -> Bool {
     }
 }
 
+// A transfer is never accepted or ready before one that is listed ahead of it.
+pub proof fn in_order(
+  quote: Quote,
+  provider: Provider,
+  request: Request,
+  ahead: Size,
+  behind: Size,
+) {
+  require is_right(quote, request, provider), ahead <= behind < quote.transfers.size
+
+  spec a = quote.transfers[ahead]
+  spec b = quote.transfers[behind]
+  claim a.accepted <= b.accepted and a.ready <= b.ready
+
+  office = provider.schedule.business_days
+  sent = request.sent.day_number()
+  counts_keep_order(office, sent, a.accepted.day_number(), sent, b.accepted.day_number())
+  counts_keep_order(
+    office,
+    a.accepted.day_number(),
+    a.ready.day_number(),
+    b.accepted.day_number(),
+    b.ready.day_number(),
+  )
+}
+
 // No allowed split that delivers the need would rank above the quote. One that ties on these three
 // is the same split.
 spec fn is_best(quote: Quote, request: Request, provider: Provider) -> Bool {
@@ -143,8 +170,24 @@ fn best_quote(request: Request, provider: Provider, position: Size) -> Quote fai
   dates = timelines(provider.schedule, request.sent, most)
   var best: Quote? = none
   for last in 0..dates.size {
+    invariant if best is some(quote) {
+      quote.provider == position and is_right(quote, request, provider)
+    }
+
+    invariant every count in 1..last + 1 {
+      if best is some(quote) {
+        is_unbeaten_by(count, quote, request, provider)
+      } else {
+        not can_deliver(count, request, provider)
+      }
+    }
+
     amount = amounts[last] else continue
     quote = make_quote(request, provider, position, amount, dates[..last + 1])
+    prove is_unbeaten_by(last + 1, quote, request, provider) by {
+      dates_are_fixed(provider.schedule, request.sent, dates[last], last)
+    }
+
     if best is some(other) and not ranks_above(quote, other) { continue }
     best = quote
   }

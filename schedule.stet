@@ -43,7 +43,7 @@ pub spec fn is_open_on(calendar: Calendar, day: Int) -> Bool {
 // How many of the days in `from..to` are open.
 pub spec fn open_days(calendar: Calendar, from: Int, to: Int) -> Int {
   decreases max(to - from, 0)
-  claim result <= max(to - from, 0)
+  claim 0 <= result <= max(to - from, 0)
 
   if to <= from { return 0 }
   open_days(calendar, from, to - 1) + if is_open_on(calendar, to - 1) { 1 } else { 0 }
@@ -59,9 +59,46 @@ proof fn open_days_grow(calendar: Calendar, from: Int, day: Int, later: Int) {
   if day < later { open_days_grow(calendar, from, day, later - 1) }
 }
 
+proof fn open_days_add(calendar: Calendar, from: Int, middle: Int, to: Int) {
+  decreases max(to - middle, 0)
+  claim if from <= middle <= to {
+    open_days(calendar, from, to)
+      == open_days(calendar, from, middle) + open_days(calendar, middle, to)
+  }
+
+  if middle < to { open_days_add(calendar, from, middle, to - 1) }
+}
+
 // `day` is open, and there are just `skipped` open days from `from` until it.
 pub spec fn is_open_day_after(calendar: Calendar, from: Int, skipped: Int, day: Int) -> Bool {
   from <= day and is_open_on(calendar, day) and open_days(calendar, from, day) == skipped
+}
+
+// Counting on from an open day is the same as counting further from the start.
+proof fn counts_add(calendar: Calendar, from: Int, skipped: Int, middle: Int, more: Int, day: Int) {
+  claim if more >= 0 and is_open_day_after(calendar, from, skipped, middle) {
+    is_open_day_after(calendar, middle, more, day)
+      == is_open_day_after(calendar, from, skipped + more, day)
+  }
+
+  open_days_add(calendar, from, middle, day)
+  open_days_grow(calendar, from, day, middle)
+}
+
+// Starting no earlier and skipping no fewer never finds an earlier day.
+pub proof fn counts_keep_order(
+  calendar: Calendar,
+  from: Int,
+  day: Int,
+  later_from: Int,
+  later_day: Int,
+) {
+  claim if from <= later_from <= later_day < day and is_open_on(calendar, later_day) {
+    open_days(calendar, later_from, later_day) < open_days(calendar, from, day)
+  }
+
+  open_days_add(calendar, from, later_from, later_day)
+  open_days_grow(calendar, from, later_day, day)
 }
 
 // The day number of 9999-12-31, after which there are no Dates.
@@ -77,6 +114,8 @@ fn Calendar.open_day(self, from: DayNumber, skipped: Size = 0) -> DayNumber? {
     open_days_grow(self, from, day, result else last_day + 1)
   }
 
+  claim if result is none { open_days(self, from, last_day + 1) <= skipped }
+
   var seen = 0
   for day in from..last_day + 1 {
     // The count never passes `skipped`, so the day that we stop at is the first that fits.
@@ -88,6 +127,23 @@ fn Calendar.open_day(self, from: DayNumber, skipped: Size = 0) -> DayNumber? {
   }
 
   none
+}
+
+// If a search finds `day`, one that starts no later and skips no more finds that day or an earlier
+// one.
+proof fn shorter_searches_end_sooner(
+  calendar: Calendar,
+  from: DayNumber,
+  skipped: Size,
+  later: Int,
+  more: Int,
+  day: DayNumber,
+) {
+  require from <= later, skipped <= more, is_open_day_after(calendar, later, more, day)
+  claim calendar.open_day(from, skipped) is some(found) and found <= day
+
+  open_days_add(calendar, from, later, day)
+  open_days_grow(calendar, from, day, calendar.open_day(from, skipped) else last_day + 1)
 }
 
 pub type TransfersPerDay = Int where 1 <= it <= 100
@@ -145,6 +201,74 @@ pub spec fn keeps_to(dates: Timeline, schedule: Schedule, sent: Date, earlier: I
     and is_collected(dates, schedule, sent)
 }
 
+// The schedule leaves no choice of dates.
+pub proof fn dates_are_fixed(schedule: Schedule, sent: Date, dates: Timeline, earlier: Size) {
+  require keeps_to(dates, schedule, sent, earlier)
+  claim every other: Timeline {
+    if keeps_to(other, schedule, sent, earlier) { other == dates }
+  }
+
+  office = schedule.business_days
+  accepted = dates.accepted.day_number()
+  ready = dates.ready.day_number()
+  reached = sent.day_number() + schedule.trip_days
+  prove office.open_day(sent.day_number(), earlier / (schedule.transfers_per_day else 1))
+    == accepted
+  prove office.open_day(accepted, schedule.processing_days) == ready
+  prove schedule.pickup_days.open_day(max(ready, reached)) == dates.collected.day_number()
+}
+
+// If a transfer arrives, so does one that has fewer before it, and no later.
+pub proof fn earlier_transfers_arrive(
+  schedule: Schedule,
+  sent: Date,
+  dates: Timeline,
+  earlier: Int,
+  fewer: Size,
+) {
+  require fewer <= earlier, keeps_to(dates, schedule, sent, earlier)
+  claim any sooner: Timeline {
+    keeps_to(sooner, schedule, sent, fewer) and sooner.arrives <= dates.arrives
+  }
+
+  office = schedule.business_days
+  per_day = schedule.transfers_per_day else 1
+  start = sent.day_number()
+  shorter_searches_end_sooner(
+    office,
+    start,
+    fewer / per_day,
+    start,
+    earlier / per_day,
+    dates.accepted.day_number(),
+  )
+  accepted = office.open_day(start, fewer / per_day) else return
+
+  days = schedule.processing_days
+  shorter_searches_end_sooner(
+    office,
+    accepted,
+    days,
+    dates.accepted.day_number(),
+    days,
+    dates.ready.day_number(),
+  )
+  ready = office.open_day(accepted, days) else return
+
+  reached = start + schedule.trip_days
+  later = max(dates.ready.day_number(), reached)
+  shorter_searches_end_sooner(
+    schedule.pickup_days,
+    max(ready, reached),
+    0,
+    later,
+    0,
+    dates.collected.day_number(),
+  )
+  sooner = collect(schedule, sent, accepted, ready) else return
+  prove keeps_to(sooner, schedule, sent, fewer) and sooner.arrives <= dates.arrives
+}
+
 // Follows `count` transfers that are sent from `sent` on, in order. Each timeline has the family
 // collect as if that transfer were the last, so one list serves for every smaller count too. It
 // stops short at the first that wouldn't arrive by the year 9999.
@@ -153,25 +277,90 @@ pub fn timelines(schedule: Schedule, sent: Date, count: TransferCount) -> List<T
   claim every earlier, dates in result { keeps_to(dates, schedule, sent, earlier) }
   claim every earlier in result.size..count {
     every dates: Timeline { not keeps_to(dates, schedule, sent, earlier) }
+  } by {
+    if keeps_to(dates, schedule, sent, earlier) {
+      earlier_transfers_arrive(schedule, sent, dates, earlier, result.size)
+    }
   }
 
-  office = schedule.business_days
-  var accepted = office.open_day(sent.day_number()) else return []
-  var ready = office.open_day(accepted, skipped: schedule.processing_days) else return []
-  var all = List<Timeline>()
-  for earlier in 0..count {
-    // Once a day is full, both steps move on by one business day. Counting the processing days
-    // again would give the same answer, but there can be millions of them.
-    if earlier > 0 and earlier % (schedule.transfers_per_day else 1) == 0 {
-      accepted = office.open_day(accepted, skipped: 1) else return all
-      ready = office.open_day(ready, skipped: 1) else return all
-    }
+  first = first_timeline(schedule, sent) else return []
+  var all: List<Timeline> = [first]
+  for earlier in 1..count {
+    invariant all.size == earlier
+    invariant every at, dates in all { keeps_to(dates, schedule, sent, at) }
 
-    dates = collect(schedule, sent, accepted, ready) else return all
-    all.push(dates)
+    next = next_timeline(schedule, sent, all[earlier - 1], earlier) else return all
+    all.push(next)
   }
 
   all
+}
+
+fn first_timeline(schedule: Schedule, sent: Date) -> Timeline? {
+  claim if result is some(dates) { keeps_to(dates, schedule, sent, 0) }
+  claim if result is none {
+    every dates: Timeline { not keeps_to(dates, schedule, sent, 0) }
+  }
+
+  accepted = try schedule.business_days.open_day(sent.day_number())
+  ready = try schedule.business_days.open_day(accepted, skipped: schedule.processing_days)
+  collect(schedule, sent, accepted, ready)
+}
+
+// Follows the transfer that has `earlier` others before it, the last of which is `previous`.
+fn next_timeline(
+  schedule: Schedule,
+  sent: Date,
+  previous: Timeline,
+  earlier: TransferCount,
+) -> Timeline? {
+  proved require keeps_to(previous, schedule, sent, earlier - 1)
+  claim if result is some(dates) { keeps_to(dates, schedule, sent, earlier) }
+  claim if result is none {
+    every dates: Timeline { not keeps_to(dates, schedule, sent, earlier) }
+  }
+
+  if earlier % (schedule.transfers_per_day else 1) != 0 { return previous }
+
+  // That day is full, so both steps move on by one business day. Counting the processing days again
+  // would give the same answer, but there can be millions of them.
+  proof both_steps_move_on(schedule, sent, previous, earlier)
+  accepted = try schedule.business_days.open_day(previous.accepted.day_number(), skipped: 1)
+  ready = try schedule.business_days.open_day(previous.ready.day_number(), skipped: 1)
+  collect(schedule, sent, accepted, ready)
+}
+
+proof fn both_steps_move_on(
+  schedule: Schedule,
+  sent: Date,
+  previous: Timeline,
+  earlier: TransferCount,
+) {
+  spec office = schedule.business_days
+  spec per_day = schedule.transfers_per_day else 1
+  spec days = schedule.processing_days
+  spec accepted = previous.accepted.day_number()
+  spec ready = previous.ready.day_number()
+
+  require keeps_to(previous, schedule, sent, earlier - 1), earlier % per_day == 0
+
+  claim every dates: Timeline {
+    is_processed(dates.accepted, dates.ready, schedule, sent, earlier)
+      == (is_open_day_after(office, accepted, 1, dates.accepted.day_number())
+        and is_open_day_after(office, ready, 1, dates.ready.day_number()))
+  } by {
+    prove earlier / per_day == (earlier - 1) / per_day + 1
+    counts_add(
+      office,
+      sent.day_number(),
+      (earlier - 1) / per_day,
+      accepted,
+      1,
+      dates.accepted.day_number(),
+    )
+    counts_add(office, accepted, 1, dates.accepted.day_number(), days, dates.ready.day_number())
+    counts_add(office, accepted, days, ready, 1, dates.ready.day_number())
+  }
 }
 
 // Adds the family's steps to the provider's. Returns none if they wouldn't be home by the year

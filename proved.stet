@@ -2,15 +2,16 @@
 // these, and they are here to be proved.
 //
 // They are worded from the worker's side, and use none of the spec functions that the other
-// modules' claims are written in, so that a slip in one of those can't hide here too.
+// modules' claims are written in, so that a slip in one of those can't hide here too. Only the
+// lemmas that their proofs cite use them.
 
 import time { Date }
 import ./money { Amount, TransferCount }
-import ./remit { Provider, Request, compare, in_order }
-import ./schedule { Calendar, Timeline, earlier_transfers_arrive }
-import ./tariff { Tariff, work_forward }
+import ./remit { Provider, Request, Transfer, compare, in_order }
+import ./schedule { Calendar, Timeline, earlier_transfers_arrive, is_open_on }
+import ./tariff { Receipt, Tariff, receipt, work_forward }
 
-// Working any quote's transfers forward succeeds, and gives exactly the breakdown that was shown.
+// Working any quote's transfers forward succeeds, and gives exactly the lines that were shown.
 pub fn quotes_work_forward(request: Request, providers: [Provider]) -> Bool {
   claim never panics
   claim succeeds and result
@@ -22,6 +23,11 @@ pub fn quotes_work_forward(request: Request, providers: [Provider]) -> Bool {
       quote.transfers.size,
     )
     if again != quote.breakdown { return false }
+    for transfer in quote.transfers {
+      if receipt(providers[quote.provider].tariff, transfer.receipt.amount) != transfer.receipt {
+        return false
+      }
+    }
   }
 
   true
@@ -66,11 +72,69 @@ pub proof fn no_better_amount_is_missed(
   }
 }
 
+// Adding up the listed transfers by hand gives the quote's total, and leaves the family with
+// enough.
+pub proof fn a_split_is_never_short(request: Request, providers: [Provider]) {
+  claim every quote in compare(request, providers).quotes {
+    tariff = providers[quote.provider].tariff
+    cash = quote.transfers.sum(transfer => transfer.receipt.payout.units)
+    costs = quote.transfers.size * tariff.pickup_fee.units + tariff.trip_cost.units
+    quote.transfers.sum(transfer => transfer.receipt.amount) == quote.breakdown.amount
+      and cash - costs == quote.breakdown.delivered.units
+      and cash - costs >= request.need.units
+  } by {
+    equal_transfers_add_up(quote.transfers, quote.transfers[0].receipt)
+  }
+}
+
+proof fn equal_transfers_add_up(transfers: [Transfer], one: Receipt) {
+  require every transfer in transfers { transfer.receipt == one }
+  claim transfers.sum(transfer => transfer.receipt.amount) == transfers.size * one.amount
+  claim transfers.sum(transfer => transfer.receipt.payout.units)
+    == transfers.size * one.payout.units
+
+  if transfers.size > 0 { equal_transfers_add_up(transfers[..transfers.size - 1], one) }
+}
+
+// The worker is never turned away at the counter, or asked to make more transfers than he allowed.
+pub proof fn no_transfer_is_turned_away(request: Request, providers: [Provider]) {
+  claim every quote in compare(request, providers).quotes {
+    tariff = providers[quote.provider].tariff
+    every transfer in quote.transfers {
+      amount = transfer.receipt.amount
+      tariff.min_amount <= amount <= tariff.max_amount
+        and (any band in tariff.bands { band.from <= amount <= band.to })
+        and if tariff.max_payout is some(limit) { transfer.receipt.payout <= limit }
+    }
+  }
+
+  claim every quote in compare(request, providers).quotes {
+    1 <= quote.transfers.size <= request.max_transfers
+      and if providers[quote.provider].schedule.transfers_per_day is none {
+        quote.transfers.size == 1
+      }
+  }
+
+  // A day with too many transfers would have two that are this far apart in the list.
+  claim every quote in compare(request, providers).quotes {
+    every behind in 0..quote.transfers.size {
+      every ahead in 0..behind {
+        if providers[quote.provider].schedule.transfers_per_day is some(most)
+            and behind - ahead >= most {
+          quote.transfers[ahead].accepted < quote.transfers[behind].accepted
+        }
+      }
+    }
+  } by {
+    in_order(quote, providers[quote.provider], request, ahead, behind)
+  }
+}
+
 // The family is never promised rupees that the provider won't pay, and never loses more to a
 // rounding than it has to.
 pub proof fn rounding_is_fair(tariff: Tariff, amount: Amount) {
   // The percentage fee is never under its exact value, and is less than a dirham over.
-  claim if work_forward(tariff, amount) returns lines {
+  claim if receipt(tariff, amount) returns lines {
     every band in tariff.bands {
       if band.from <= amount <= band.to {
         lines.flat_fee == band.flat
@@ -80,7 +144,7 @@ pub proof fn rounding_is_fair(tariff: Tariff, amount: Amount) {
   }
 
   // The payout is whole steps. The riyals left after the fees buy it, but not one step more.
-  claim if work_forward(tariff, amount) returns lines {
+  claim if receipt(tariff, amount) returns lines {
     dirhams = amount * 100 - lines.flat_fee.units - lines.percent_fee.units
     step = tariff.payout_step.units
     lines.payout.units % step == 0
@@ -102,6 +166,10 @@ spec fn is_closed(calendar: Calendar, date: Date) -> Bool {
       :sunday => 7
     }
   }
+}
+
+proof fn open_is_not_closed(calendar: Calendar, date: Date) {
+  claim is_open_on(calendar, date.day_number()) != is_closed(calendar, date)
 }
 
 // Nobody is sent to an office that is closed, or told that money is in time when it isn't.
@@ -129,6 +197,25 @@ pub proof fn dates_can_be_trusted(request: Request, providers: [Provider]) {
 
   claim every quote in compare(request, providers).quotes {
     (quote.days_late == 0) == (quote.timeline.arrives <= request.due)
+  }
+}
+
+// Each transfer is handed over while the provider is open, and is there when the family comes.
+pub proof fn no_transfer_is_left_behind(request: Request, providers: [Provider]) {
+  claim every quote in compare(request, providers).quotes {
+    every at, transfer in quote.transfers {
+      schedule = providers[quote.provider].schedule
+      not is_closed(schedule.business_days, transfer.accepted)
+        and not is_closed(schedule.business_days, transfer.ready)
+        and request.sent <= transfer.accepted
+        and transfer.accepted.day_number() + schedule.processing_days <= transfer.ready.day_number()
+        and transfer.ready <= quote.timeline.collected
+    }
+  } by {
+    provider = providers[quote.provider]
+    open_is_not_closed(provider.schedule.business_days, transfer.accepted)
+    open_is_not_closed(provider.schedule.business_days, transfer.ready)
+    in_order(quote, provider, request, at, quote.transfers.size - 1)
   }
 }
 

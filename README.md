@@ -1,6 +1,6 @@
 # What Arrives in Nepal
 
-A library for Go that works backward from the rupees a family needs by a certain day to ranked transfer quotes from Qatar. Each quote is the smallest number of whole riyals that leaves the family with that sum after fees, rounding and the trip to collect. It shows every deduction and the arrival date. The caller supplies the providers' terms and presents the choices.
+A library for Go that works backward from the rupees a family needs by a certain day to ranked transfer quotes from Qatar. Each quote is one transfer, or several equal ones if the worker allows, of the smallest number of whole riyals that leaves the family with that sum after fees, rounding and the trip to collect. It shows every deduction and the arrival date. The caller supplies the providers' terms and presents the choices.
 
 ## Try it
 You need Stet, Go 1.24 or later, and a C compiler.
@@ -21,6 +21,7 @@ NPR 50000.00 by 2027-01-10, sent on 2027-01-07
    NPR 50000.00 - 0.00 pickup fee - 0.00 trip = NPR 50000.00 at home (0.00 over)
    Accepted 2027-01-07, ready 2027-01-09, collected 2027-01-10
 ```
+A fifth argument is the most transfers that the worker will make. With `185000 2027-01-07 2027-01-10 2`, the first quote has him hand Himal Express QAR 2564 on the 7th, and again on the 8th.
 
 ## Call it from Go
 After building it as above, add `require remit v0.0.0` and `replace remit => PATH/TO/hosts/go` to your go.mod, and import `remit/remit`.
@@ -53,28 +54,32 @@ for _, quote := range comparison.Quotes {
 }
 // Output: Himal Express 1393 50021.40 2027-01-10
 ```
-`comparison.Unavailable` says why each other provider has no quote. `remit.WorkForward(tariff, amount)` goes the other way, from riyals to rupees. Any number of goroutines may call at once, and comparing 50 providers takes about 0.2 ms.
+`comparison.Unavailable` says why each other provider has no quote. `remit.WorkForward(tariff, amount)` goes the other way, from riyals to rupees. Any number of goroutines may call at once, and comparing 50 providers takes about 0.2 ms, or 0.5 ms in up to 10 transfers.
 
-`json.Unmarshal` reads providers in the form of hosts/go/providers.json. It refuses a field that is unknown or given twice, and a null for a cost or a day. A cost, a count of days or a calendar that is left out counts as none.
+To allow a split, set the request's `MaxTransfers`, from 1 to 10. Left out or 0, it's 1. A provider is split only if its schedule gives `TransfersPerDay`, from 1 to 100. Every quote lists its `Transfers` in order, and its own money lines are their sums, so `quote.Amount` is the total. `remit.WorkForwardSplit(tariff, amount, count)` gives those sums from the amount of each transfer.
+
+`json.Unmarshal` reads providers in the form of hosts/go/providers.json. It refuses a field that is unknown or given twice, and a null for a cost, a count or a day. A cost, a count of days or a calendar that is left out counts as none.
 
 ## How a quote is worked out
 - **Money.** The amount picks a fee band. Its flat fee and its percentage, rounded up to the dirham, come out of the amount. The rest is exchanged, and rounded down to the provider's payout step. The pickup fee and the trip come out of that payout.
 - **Dates.** The transfer is accepted on the provider's first business day, counting the day of sending. It's ready after its processing days. It's collected on the first day that the pickup point is open, the money is ready, and the trip's days have passed since the day of sending. It arrives the trip's days after that.
+- **Splits.** Each transfer has its own band, fees, rounding and pickup fee, and meets the limits by itself. They fill the provider's business days in order. The family makes one trip, and collects them all once the last is ready. The smallest amount is found for each allowed number of transfers, and the one that ranks best is the quote, even where a single transfer would fit. Unequal transfers, or a mix of providers, may cost less and aren't tried.
 - **The calendar.** The day of sending, the due date and each holiday must be Gregorian and before 2070. A later one is refused, since it may be in Bikram Sambat, and a holiday that late makes its provider invalid. A date that the library works out may be after 2069.
-- **Ranking.** Quotes that are in time come first, cheapest first. Late ones follow, least late first and then cheapest. Ties go to more rupees delivered, then the earlier arrival, then the caller's order.
+- **Ranking.** Quotes that are in time come first, smallest total first. Late ones follow, least late first and then cheapest. Ties go to fewer transfers, then more rupees delivered, then the earlier arrival, then the caller's order.
 
 ## What's proved
 For every valid request and list of providers:
-- A quote leaves the family with at least the rupees asked for, and is within the provider's bands and limits.
-- No smaller whole amount would do through that provider.
-- Working a quote's amount forward gives exactly the breakdown shown. Each line follows the provider's terms, no deduction is negative, and the lines add up.
+- A quote leaves the family with at least the rupees asked for, and each of its transfers is within the provider's bands and limits.
+- A quote's transfers are equal. There are never more than the worker allowed, or more in a day than the provider accepts, and a provider with no daily count is never split.
+- No single transfer or allowed equal split through that provider would rank above the quote. So a smaller total is passed over only if it would be more days late, or wouldn't arrive by the year 9999.
+- Working a quote's transfers forward gives exactly the lines shown. Each transfer's lines follow the provider's terms and add up, and no deduction is negative. The quote's lines are their sums, with the trip taken once.
 - Rounding adds less than a dirham to the percentage fee. The payout is the most whole payout steps that the riyals left will buy.
-- Each date is the first that the two calendars, the processing days and the trip allow. Money is never accepted, ready or collected on a day when that office is closed.
+- Each date is the first that the two calendars, the daily count, the processing days and the trip allow. Every transfer is ready by the day of collecting. Money is never accepted, ready or collected on a day when that office is closed.
 - The family never has to collect before they could have got there, setting out on the day of sending, and they have as many days to get home.
 - A quote is marked in time just when it arrives by the due date, and otherwise has the right count of days late.
 - The quotes are in exactly the order given under Ranking, with every tie-break. So a late quote never ranks above one that is in time.
 - Each provider appears once, with a quote or with a true reason for having none.
-- Working forward refuses an amount only if it can't be sent or would leave nothing, and the reason that it gives is true.
+- Working forward refuses an amount only if it can't be sent or its transfers together would leave nothing, and the reason that it gives is true.
 - Every call ends, and the library doesn't panic or overflow, as long as memory lasts. How long a call takes isn't proved.
 
 **Where the proofs stop.** They cover the Stet library, from the values that it receives to those that it returns, and take Stet's standard library as given. They say nothing about any Go code. Nothing can check that the rates and holidays you supply are current.
@@ -82,7 +87,7 @@ For every valid request and list of providers:
 **Checked on every call:** the inputs' ranges, that dates exist and are before 2070, that fee bands don't overlap, and that each calendar opens on some weekday. Invalid input is an error in Go. The check on bands is proved to refuse them just when some amount is in two. It's also proved that no quote comes from a supplied date in 2070 or later, and only tested that earlier ones are accepted. That the other checks draw their lines in the right places is only tested.
 
 **Only tested:** all of the Go code.
-- Carrying values to and from the library. `Compare` and `WorkForward` are checked against a slow, plain version in Go, on 2,000 generated markets and 200 generated tariffs. Other tests have long lists of holidays, bands and providers, both ends of each range, and many callers at once.
+- Carrying values to and from the library. `Compare`, `WorkForward` and `WorkForwardSplit` are checked against a slow, plain version in Go, on 4,000 generated markets, half of which set `MaxTransfers`, and 200 generated tariffs. Other tests have long lists of holidays, bands and providers, both ends of each range, and many callers at once.
 - Reading and writing numbers, dates and JSON, naming the provider whose terms are invalid, and explaining why a date is refused.
 - What the small caller reads and prints, including whether it calls a quote in time.
 - That memory stays level. The process may grow by at most 4 MB over 100,000 calls of each kind, valid or not. This test runs only on Linux.
@@ -90,7 +95,7 @@ For every valid request and list of providers:
 ## Where things are
 | File | What it has |
 |-|-|
-| remit.stet | Quotes and their ranking |
+| remit.stet | Quotes, the choice of a split, and the ranking |
 | tariff.stet, money.stet | Fees, rates and rounding, forward and backward |
 | schedule.stet | Business days and the arrival date |
 | proved.stet | Proofs that a quote works forward, and of the harm that it never does |

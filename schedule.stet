@@ -59,16 +59,6 @@ proof fn open_days_grow(calendar: Calendar, from: Int, day: Int, later: Int) {
   if day < later { open_days_grow(calendar, from, day, later - 1) }
 }
 
-proof fn open_days_add(calendar: Calendar, from: Int, middle: Int, to: Int) {
-  decreases max(to - middle, 0)
-  claim if from <= middle <= to {
-    open_days(calendar, from, to)
-      == open_days(calendar, from, middle) + open_days(calendar, middle, to)
-  }
-
-  if middle < to { open_days_add(calendar, from, middle, to - 1) }
-}
-
 // `day` is open, and there are just `skipped` open days from `from` until it.
 pub spec fn is_open_day_after(calendar: Calendar, from: Int, skipped: Int, day: Int) -> Bool {
   from <= day and is_open_on(calendar, day) and open_days(calendar, from, day) == skipped
@@ -80,9 +70,6 @@ proof fn counts_add(calendar: Calendar, from: Int, skipped: Int, middle: Int, mo
     is_open_day_after(calendar, middle, more, day)
       == is_open_day_after(calendar, from, skipped + more, day)
   }
-
-  open_days_add(calendar, from, middle, day)
-  open_days_grow(calendar, from, day, middle)
 }
 
 // Starting no earlier and skipping no fewer never finds an earlier day.
@@ -96,9 +83,6 @@ pub proof fn counts_keep_order(
   claim if from <= later_from <= later_day < day and is_open_on(calendar, later_day) {
     open_days(calendar, later_from, later_day) < open_days(calendar, from, day)
   }
-
-  open_days_add(calendar, from, later_from, later_day)
-  open_days_grow(calendar, from, later_day, day)
 }
 
 // The day number of 9999-12-31, after which there are no Dates.
@@ -141,9 +125,6 @@ proof fn shorter_searches_end_sooner(
 ) {
   require from <= later, skipped <= more, is_open_day_after(calendar, later, more, day)
   claim calendar.open_day(from, skipped) is some(found) and found <= day
-
-  open_days_add(calendar, from, later, day)
-  open_days_grow(calendar, from, day, calendar.open_day(from, skipped) else last_day + 1)
 }
 
 pub type TransfersPerDay = Int where 1 <= it <= 100
@@ -349,7 +330,6 @@ proof fn both_steps_move_on(
       == (is_open_day_after(office, accepted, 1, dates.accepted.day_number())
         and is_open_day_after(office, ready, 1, dates.ready.day_number()))
   } by {
-    prove earlier / per_day == (earlier - 1) / per_day + 1
     counts_add(
       office,
       sent.day_number(),

@@ -37,3 +37,4 @@ None.
 - A due date before the day of sending is allowed, and every quote is then late.
 - Reading a provider or any part of one from JSON fails if it has an unknown field, or gives a field twice. It replaces all that the variable held before.
 - In a provider's JSON, only a whole list, the payout limit and the name may be null, which means that there is none.
+- In Go, a Quote holds its list of transfers, so two can't be compared with `==`. Their Breakdowns, Timelines and single Transfers can.

@@ -14,6 +14,9 @@ pub type Rupees = Decimal(2)
 // The whole riyals that the worker hands over for one transfer, including the provider's fee.
 pub type Amount = Int where 1 <= it <= max_amount
 
+// The whole riyals that an amount has to be a multiple of.
+pub type AmountStep = Int where 1 <= it <= 1000
+
 // How many equal transfers the money is split over.
 pub type TransferCount = Int where 1 <= it <= 10
 

@@ -1,6 +1,6 @@
 // What a provider charges, and what that leaves of an amount.
 
-import ./money { Amount, Cost, Fee, Percent, Rate, Riyals, Rupees, Sum, TransferCount }
+import ./money { Amount, AmountStep, Cost, Fee, Percent, Rate, Riyals, Rupees, Sum, TransferCount }
 
 // The fee for handing over any amount in `from..=to`. The percentage is of the whole amount.
 pub data FeeBand { from: Amount, to: Amount, flat: Fee = 0, percent: Percent = 0 } where from <= to
@@ -13,6 +13,10 @@ pub data Tariff {
   bands: NonOverlappingBands,
   min_amount: Amount,
   max_amount: Amount,
+
+  // Each amount is a multiple of this, such as 10 at a machine that takes only notes. The bands and
+  // limits needn't be.
+  amount_step: AmountStep = 1,
   rate: Rate,
 
   // The payout is rounded down to a multiple of this, such as 10 if the agent has no coins.
@@ -254,7 +258,8 @@ fn receipt_in_band(tariff: Tariff, band: FeeBand, amount: Amount) -> Receipt fai
 // `need`. Returns none if the provider's limits allow no such amount.
 //
 // Handing over more can deliver less where a fee jumps, so a search over all amounts could miss the
-// answer. Within one band it never does, so each band is solved by itself.
+// answer. Within one band it never does, so each band is solved by itself. That includes rounding
+// up to the step, which could otherwise cross into a dearer band or past a limit.
 pub fn smallest_amount(tariff: Tariff, need: Sum, count: TransferCount = 1) -> Amount? {
   claim if result is some(amount) { delivers(tariff, amount, count, need.units) }
   claim every other: Int {
@@ -285,8 +290,8 @@ fn smallest_in_band(tariff: Tariff, band: FeeBand, need: Sum, count: TransferCou
   if exchanged > band.to * 100 { return none }
   enough = ((exchanged + band.flat.units) * 100).ceil_div(10_000 - band.percent.units)
 
-  // The band or the provider's minimum may force more than enough.
-  amount = max(enough, max(band.from, tariff.min_amount))
+  // The band, the provider's minimum or its step may force more than enough.
+  amount = max(enough, max(band.from, tariff.min_amount)).round_up(tariff.amount_step)
   if amount > min(band.to, tariff.max_amount) { return none }
 
   // If this amount's payout is over the limit, so is the rest of the band's.

@@ -138,6 +138,57 @@ test "the transfers of a split share the need and the trip, and each pays its ow
   expect smallest_amount(stepped(), 1_825_750.01, 10) is none
 }
 
+fn in_steps_of(amount_step: AmountStep) -> Tariff { Tariff { ..stepped(), amount_step } }
+
+test "the amount is rounded up to a multiple of the step, unless it's one already" {
+  (step, amount) = each((1, 1401), (3, 1401), (10, 1410), (1000, 2000))
+  expect smallest_amount(in_steps_of(step), 49_880) == amount
+}
+
+test "a minimum that isn't a multiple of the step is rounded up too" {
+  expect smallest_amount(in_steps_of(20), 1) == 60
+}
+
+test "each transfer of a split is rounded up, and not their total" {
+  expect smallest_amount(in_steps_of(4), 185_050, 2) == 2568
+}
+
+test "a multiple that a jump in the fee would leave short is passed over" {
+  expect smallest_amount(stepped(), 35_720) == 1000
+  expect work_forward(in_steps_of(15), 1005).delivered == 35_450
+  expect smallest_amount(in_steps_of(15), 35_720) == 1020
+}
+
+test "a multiple that is between two bands is passed over" {
+  bands: List<FeeBand> = [FeeBand { from: 1, to: 95 }, FeeBand { from: 121, to: 300 }]
+  tariff = Tariff { bands, min_amount: 1, max_amount: 300, amount_step: 10, rate: 10 }
+  expect smallest_amount(tariff, 900) == 90
+  expect smallest_amount(tariff, 901) == 130
+}
+
+test "an amount is never rounded up past the maximum or the payout limit" {
+  expect smallest_amount(in_steps_of(300), 174_950) == 4800
+  expect smallest_amount(in_steps_of(300), 174_951) is none
+
+  capped = Tariff { ..in_steps_of(50), max_payout: 100_000 }
+  expect smallest_amount(capped, 99_050) == 2750
+  expect smallest_amount(capped, 99_051) is none
+}
+
+test "a multiple whose payout is over the limit gives way to one in a dearer band" {
+  bands: List<FeeBand> = [FeeBand { from: 1, to: 100 }, FeeBand { from: 101, to: 300, flat: 110 }]
+  tariff = Tariff { bands, min_amount: 1, max_amount: 300, rate: 10, max_payout: 950 }
+  expect smallest_amount(tariff, 850) == 85
+  expect smallest_amount(Tariff { ..tariff, amount_step: 50 }, 850) == 200
+}
+
+test "the largest amount is quoted only if it's a multiple of the step" {
+  bands: List<FeeBand> = [FeeBand { from: 1, to: 10_000_000 }]
+  tariff = Tariff { bands, min_amount: 1, max_amount: 10_000_000, amount_step: 1000, rate: 1000 }
+  expect smallest_amount(tariff, 9_999_999_000) == 10_000_000
+  expect smallest_amount(Tariff { ..tariff, amount_step: 999 }, 9_999_999_000) is none
+}
+
 // Generated tariffs are small, so that trying every amount is quick and most needs can be met.
 type Width = Int where 1 <= it <= 60
 type SmallFee = Riyals where 0 <= it <= 30
@@ -150,6 +201,7 @@ data Piece { width: Width, is_gap: Bool, flat: SmallFee, percent: Percent }
 test "the smallest amount is the first that works when each is tried in turn" (
   pieces: [Piece; 5],
   min_amount: Width,
+  step: Width,
   rate: SmallRate,
   payout_step: SmallSum,
   trip_cost: SmallSum,
@@ -164,12 +216,23 @@ test "the smallest amount is the first that works when each is tried in turn" (
     from += piece.width
   }
 
-  tariff = Tariff { bands, min_amount, max_amount: 200, rate, payout_step, max_payout, trip_cost }
+  amount_step = each(1, step)
+  tariff = Tariff {
+    bands,
+    min_amount,
+    max_amount: 200,
+    amount_step,
+    rate,
+    payout_step,
+    max_payout,
+    trip_cost,
+  }
+
   count = each(1, split)
   var first: Amount? = none
   for amount in reverse 1..=300 {
     lines = work_forward(tariff, amount, count) catch _ { continue }
-    if lines.delivered >= need { first = amount }
+    if amount % amount_step == 0 and lines.delivered >= need { first = amount }
   }
 
   expect smallest_amount(tariff, need, count) == first

@@ -23,6 +23,7 @@ func TestEachRangeHasItsOwnEndsAndNoMore(t *testing.T) {
 		{"Percent", 0, 9999, func(p *Provider, n int64) { p.Tariff.Bands[0].Percent.units = n }},
 		{"MinAmount", 1, mostRiyals, func(p *Provider, n int64) { p.Tariff.MinAmount = n }},
 		{"MaxAmount", 1, mostRiyals, func(p *Provider, n int64) { p.Tariff.MaxAmount = n }},
+		{"AmountStep", 0, 1000, func(p *Provider, n int64) { p.Tariff.AmountStep = n }},
 		{"Rate", 1, 1_000_000_000, func(p *Provider, n int64) { p.Tariff.Rate.units = n }},
 		{"PayoutStep", 0, mostPaisa, func(p *Provider, n int64) { p.Tariff.PayoutStep.units = n }},
 		{"MaxPayout", 1, mostPaisa, func(p *Provider, n int64) { p.Tariff.MaxPayout = &Rupees{n} }},

@@ -74,6 +74,9 @@ func plainForward(t Tariff, amount int64, count int) (Breakdown, error) {
 
 func plainSmallest(t Tariff, need Rupees, count int) (int64, bool) {
 	for amount := int64(1); amount <= t.MaxAmount; amount++ {
+		if t.AmountStep != 0 && amount%t.AmountStep != 0 {
+			continue
+		}
 		if sums, err := plainForward(t, amount, count); err == nil && sums.Delivered.units >= need.units {
 			return amount, true
 		}
@@ -202,7 +205,13 @@ func randomMarket(r *rand.Rand) (Request, []Provider) {
 	return request, providers
 }
 
+// randomStep is a common note, or a number that has nothing to do with the tariff's other figures.
+func randomStep(r *rand.Rand) int64 {
+	return oneOf(r, 0, 1, 5, 10, 50, 2+r.Int64N(60), 1+r.Int64N(1000))
+}
+
 // seededMarket allows splits for every other seed, and then often needs more than one transfer can carry.
+// From seed 4,000 on, its providers have steps.
 func seededMarket(seed uint64) (Request, []Provider) {
 	r := rand.New(rand.NewPCG(seed/2, 0))
 	request, providers := randomMarket(r)
@@ -217,13 +226,18 @@ func seededMarket(seed uint64) (Request, []Provider) {
 			providers[i].Tariff.MaxAmount = 40 + r.Int64N(260)
 		}
 	}
+	if seed >= 4000 {
+		for i := range providers {
+			providers[i].Tariff.AmountStep = randomStep(r)
+		}
+	}
 	return request, providers
 }
 
 func TestCompareAgreesWithAPlainVersion(t *testing.T) {
 	var decidedBy [6]int
 	var quotesByCount [10]int
-	for seed := range uint64(4000) {
+	for seed := range uint64(8000) {
 		// Each side gets its own copy, in case the code under test changes what it's given.
 		request, providers := seededMarket(seed)
 		_, untouched := seededMarket(seed)

@@ -3,7 +3,10 @@ package remit
 // #include "lib/remit.h"
 import "C"
 
-import "unsafe"
+import (
+	"cmp"
+	"unsafe"
+)
 
 // FeeBand is the fee for handing over From to To whole riyals, including both ends.
 type FeeBand struct {
@@ -16,6 +19,7 @@ type FeeBand struct {
 type Tariff struct {
 	Bands                []FeeBand // In any order, but not overlapping. An amount in none can't be sent.
 	MinAmount, MaxAmount int64     // In whole riyals, including the fee.
+	AmountStep           int64     // Each amount is a multiple of this many riyals, from 1 to 1000. With 0, it's 1.
 	Rate                 Rate
 	PayoutStep           Rupees  // The payout is rounded down to a multiple of this, unless it's zero.
 	MaxPayout            *Rupees // The most that the agent may pay out for one transfer, or nil for no limit.
@@ -87,6 +91,7 @@ func (c *call) tariff(t Tariff) C.remit_Tariff {
 	lent := C.remit_Tariff{
 		min_amount:  C.int64_t(t.MinAmount),
 		max_amount:  C.int64_t(t.MaxAmount),
+		amount_step: C.int64_t(cmp.Or(t.AmountStep, 1)),
 		rate:        C.int64_t(t.Rate.units),
 		payout_step: C.int64_t(t.PayoutStep.units),
 		pickup_fee:  C.int64_t(t.PickupFee.units),

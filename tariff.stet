@@ -98,7 +98,13 @@ pub data Breakdown {
 }
 
 // Why an amount can't be sent.
-pub type Refusal = below_minimum | above_maximum | no_fee_band | payout_too_large | nothing_left
+pub type Refusal =
+  | below_minimum
+  | above_maximum
+  | not_a_multiple
+  | no_fee_band
+  | payout_too_large
+  | nothing_left
 
 // The payout in paisa for an amount in this band, written as one formula for the claims to use.
 pub spec fn paid_out(tariff: Tariff, band: FeeBand, amount: Int) -> Int {
@@ -111,6 +117,7 @@ pub spec fn paid_out(tariff: Tariff, band: FeeBand, amount: Int) -> Int {
 spec fn accepts_in(tariff: Tariff, band: FeeBand, amount: Int) -> Bool {
   band.from <= amount <= band.to
     and tariff.min_amount <= amount <= tariff.max_amount
+    and amount % tariff.amount_step == 0
     and not is_over_limit(tariff, paid_out(tariff, band, amount))
 }
 
@@ -168,10 +175,12 @@ pub spec fn is_sum(sums: Breakdown, one: Receipt, count: Int, tariff: Tariff) ->
 
 // What each refusal tells the worker. No two of these hold at once.
 spec fn explains(refusal: Refusal, tariff: Tariff, amount: Int, count: Int) -> Bool {
-  is_allowed = tariff.min_amount <= amount <= tariff.max_amount
+  is_in_range = tariff.min_amount <= amount <= tariff.max_amount
+  is_allowed = is_in_range and amount % tariff.amount_step == 0
   match refusal {
     :below_minimum => amount < tariff.min_amount
     :above_maximum => amount > tariff.max_amount
+    :not_a_multiple => is_in_range and amount % tariff.amount_step != 0
     :no_fee_band => is_allowed and every band in tariff.bands { not covers(band, amount) }
     :payout_too_large => is_allowed and any band in tariff.bands {
       covers(band, amount) and is_over_limit(tariff, paid_out(tariff, band, amount))
@@ -227,6 +236,7 @@ pub fn receipt(tariff: Tariff, amount: Amount) -> Receipt fails Refusal {
 
   if amount < tariff.min_amount { fail :below_minimum }
   if amount > tariff.max_amount { fail :above_maximum }
+  if amount % tariff.amount_step != 0 { fail :not_a_multiple }
   band = tariff.bands.first_where(each => each.from <= amount <= each.to) else fail :no_fee_band
   receipt_in_band(tariff, band, amount)
 }

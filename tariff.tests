@@ -140,6 +140,24 @@ test "the transfers of a split share the need and the trip, and each pays its ow
 
 fn in_steps_of(amount_step: AmountStep) -> Tariff { Tariff { ..stepped(), amount_step } }
 
+test "working forward refuses an amount that isn't a multiple of the step, and rounds nothing" {
+  expect work_forward(in_steps_of(10), 1400) == work_forward(stepped(), 1400)
+  expect work_forward(in_steps_of(10), each(1399, 1401)) fails :not_a_multiple
+  expect work_forward(in_steps_of(10), 1405, 2) fails :not_a_multiple
+}
+
+test "the step is checked after the minimum and the maximum, and before the rest" {
+  expect work_forward(in_steps_of(10), 49) fails :below_minimum
+  expect work_forward(in_steps_of(10), 5001) fails :above_maximum
+
+  bands: List<FeeBand> = [FeeBand { from: 1, to: 100, flat: 20 }]
+  tariff = Tariff { bands, min_amount: 1, max_amount: 300, rate: 10, max_payout: 500 }
+  expect work_forward(tariff, 101) fails :no_fee_band
+  expect work_forward(tariff, 71) fails :payout_too_large
+  expect work_forward(tariff, 11) fails :nothing_left
+  expect work_forward(Tariff { ..tariff, amount_step: 10 }, each(101, 71, 11)) fails :not_a_multiple
+}
+
 test "the amount is rounded up to a multiple of the step, unless it's one already" {
   (step, amount) = each((1, 1401), (3, 1401), (10, 1410), (1000, 2000))
   expect smallest_amount(in_steps_of(step), 49_880) == amount
@@ -232,7 +250,7 @@ test "the smallest amount is the first that works when each is tried in turn" (
   var first: Amount? = none
   for amount in reverse 1..=300 {
     lines = work_forward(tariff, amount, count) catch _ { continue }
-    if amount % amount_step == 0 and lines.delivered >= need { first = amount }
+    if lines.delivered >= need { first = amount }
   }
 
   expect smallest_amount(tariff, need, count) == first

@@ -21,6 +21,9 @@ func plainTransfer(t Tariff, amount int64) (Transfer, error) {
 	if amount > t.MaxAmount {
 		return Transfer{}, AboveMaximum
 	}
+	if t.AmountStep != 0 && amount%t.AmountStep != 0 {
+		return Transfer{}, NotAMultiple
+	}
 	at := slices.IndexFunc(t.Bands, func(b FeeBand) bool { return b.From <= amount && amount <= b.To })
 	if at < 0 {
 		return Transfer{}, NoFeeBand
@@ -74,9 +77,6 @@ func plainForward(t Tariff, amount int64, count int) (Breakdown, error) {
 
 func plainSmallest(t Tariff, need Rupees, count int) (int64, bool) {
 	for amount := int64(1); amount <= t.MaxAmount; amount++ {
-		if t.AmountStep != 0 && amount%t.AmountStep != 0 {
-			continue
-		}
 		if sums, err := plainForward(t, amount, count); err == nil && sums.Delivered.units >= need.units {
 			return amount, true
 		}
@@ -266,8 +266,12 @@ func TestCompareAgreesWithAPlainVersion(t *testing.T) {
 
 func TestWorkForwardAgreesWithAPlainVersion(t *testing.T) {
 	outcomes := map[error]int{}
-	for seed := range uint64(200) {
-		tariff := randomTariff(rand.New(rand.NewPCG(seed, 0)))
+	for seed := range uint64(400) {
+		r := rand.New(rand.NewPCG(seed, 0))
+		tariff := randomTariff(r)
+		if seed >= 200 {
+			tariff.AmountStep = randomStep(r)
+		}
 		for amount := int64(1); amount <= tariff.MaxAmount+1; amount++ {
 			want, wantErr := plainForward(tariff, amount, 1)
 			if got, err := WorkForward(tariff, amount); got != want || err != wantErr {
@@ -276,16 +280,19 @@ func TestWorkForwardAgreesWithAPlainVersion(t *testing.T) {
 			outcomes[wantErr]++
 		}
 	}
-	if len(outcomes) != 6 {
+	if len(outcomes) != 7 {
 		t.Errorf("success or some refusal was never tried: %v", outcomes)
 	}
 }
 
 func TestWorkForwardSplitAgreesWithAPlainVersion(t *testing.T) {
 	outcomes := map[error]int{}
-	for seed := range uint64(200) {
+	for seed := range uint64(400) {
 		r := rand.New(rand.NewPCG(seed, 0))
 		tariff := randomTariff(r)
+		if seed >= 200 {
+			tariff.AmountStep = randomStep(r)
+		}
 		for amount := int64(1); amount <= tariff.MaxAmount+1; amount++ {
 			count := 1 + r.IntN(10)
 			want, wantErr := plainForward(tariff, amount, count)
@@ -295,7 +302,7 @@ func TestWorkForwardSplitAgreesWithAPlainVersion(t *testing.T) {
 			outcomes[wantErr]++
 		}
 	}
-	if len(outcomes) != 6 {
+	if len(outcomes) != 7 {
 		t.Errorf("success or some refusal was never tried: %v", outcomes)
 	}
 }

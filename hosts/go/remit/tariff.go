@@ -48,6 +48,7 @@ type Refusal string
 const (
 	BelowMinimum   Refusal = "the amount is below the provider's minimum"
 	AboveMaximum   Refusal = "the amount is above the provider's maximum"
+	NotAMultiple   Refusal = "the amount isn't a multiple of the provider's step"
 	NoFeeBand      Refusal = "the amount is in none of the provider's fee bands"
 	PayoutTooLarge Refusal = "the payout is more than the agent may pay"
 	NothingLeft    Refusal = "the fees and the trip would leave nothing"
@@ -58,6 +59,7 @@ func (r Refusal) Error() string { return string(r) }
 var refusals = [...]Refusal{
 	C.remit_Refusal_below_minimum:    BelowMinimum,
 	C.remit_Refusal_above_maximum:    AboveMaximum,
+	C.remit_Refusal_not_a_multiple:   NotAMultiple,
 	C.remit_Refusal_no_fee_band:      NoFeeBand,
 	C.remit_Refusal_payout_too_large: PayoutTooLarge,
 	C.remit_Refusal_nothing_left:     NothingLeft,

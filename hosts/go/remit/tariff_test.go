@@ -78,7 +78,7 @@ func TestEachRefusalSaysWhatIsWrong(t *testing.T) {
 	for refusal, want := range map[Refusal]string{
 		BelowMinimum: "below the provider's minimum", AboveMaximum: "above the provider's maximum",
 		NoFeeBand: "none of the provider's fee bands", PayoutTooLarge: "more than the agent may pay",
-		NothingLeft: "leave nothing",
+		NothingLeft: "leave nothing", NotAMultiple: "the amount isn't a multiple of the provider's step",
 	} {
 		if !strings.Contains(refusal.Error(), want) {
 			t.Errorf("%s: got %v", want, refusal)

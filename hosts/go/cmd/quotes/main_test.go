@@ -1,6 +1,7 @@
 package main
 
 import (
+	"errors"
 	"os"
 	"path/filepath"
 	"strings"
@@ -23,6 +24,31 @@ func TestTheCheapestOptionIsLastBecauseItIsLate(t *testing.T) {
 	var out strings.Builder
 	err = run([]string{"../../providers.json", "50000", "2027-01-07", "2027-01-10"}, &out)
 	if err != nil || out.String() != string(want) {
+		t.Errorf("got %v and\n%s", err, &out)
+	}
+}
+
+func TestAQuoteWithAStepIsPrintedInTheSameForm(t *testing.T) {
+	sample, sampleErr := os.ReadFile("../../providers.json")
+	plain, plainErr := os.ReadFile("testdata/school_fees.txt")
+	if err := errors.Join(sampleErr, plainErr); err != nil {
+		t.Fatal(err)
+	}
+	providers := strings.Replace(string(sample), `"MinAmount": 20,`, `"MinAmount": 20, "AmountStep": 10,`, 1)
+	_, others, _ := strings.Cut(string(plain), "\n2. ")
+	want := `NPR 50000.00 by 2027-01-10, sent on 2027-01-07
+
+1. Himal Express, cash in the village
+   Hand over QAR 1400. Arrives 2027-01-10, in time.
+   QAR 1400 - 15.00 flat fee - 0.00 percentage fee = QAR 1385.00, at 36.300000
+   NPR 50275.50 - 75.50 rounding = NPR 50200.00 paid out
+   NPR 50200.00 - 0.00 pickup fee - 0.00 trip = NPR 50200.00 at home (200.00 over)
+   Accepted 2027-01-07, ready 2027-01-09, collected 2027-01-10
+
+2. ` + others
+	var out strings.Builder
+	err := run([]string{fileOf(t, providers), "50000", "2027-01-07", "2027-01-10"}, &out)
+	if err != nil || out.String() != want {
 		t.Errorf("got %v and\n%s", err, &out)
 	}
 }

@@ -6,10 +6,10 @@
 // lemmas that their proofs cite use them.
 
 import time { Date }
-import ./money { Amount, TransferCount }
+import ./money { Amount, Sum, TransferCount }
 import ./remit { Provider, Request, Transfer, compare, in_order }
 import ./schedule { Calendar, Timeline, earlier_transfers_arrive, is_open_on }
-import ./tariff { Receipt, Tariff, receipt, work_forward }
+import ./tariff { Receipt, Tariff, delivers, receipt, smallest_amount, work_forward }
 
 // Working any quote's transfers forward succeeds, and gives exactly the lines that were shown.
 pub fn quotes_work_forward(request: Request, providers: [Provider]) -> Bool {
@@ -103,6 +103,7 @@ pub proof fn no_transfer_is_turned_away(request: Request, providers: [Provider])
     every transfer in quote.transfers {
       amount = transfer.receipt.amount
       tariff.min_amount <= amount <= tariff.max_amount
+        and amount % tariff.amount_step == 0
         and (any band in tariff.bands { band.from <= amount <= band.to })
         and if tariff.max_payout is some(limit) { transfer.receipt.payout <= limit }
     }
@@ -128,6 +129,49 @@ pub proof fn no_transfer_is_turned_away(request: Request, providers: [Provider])
   } by {
     in_order(quote, providers[quote.provider], request, ahead, behind)
   }
+}
+
+// A step takes nothing from the worker. An amount that is a multiple of it has the lines that it
+// would have with no step.
+pub proof fn a_step_costs_nothing(tariff: Tariff, amount: Amount, count: TransferCount) {
+  spec stepless = Tariff { ..tariff, amount_step: 1 }
+  claim if amount % tariff.amount_step == 0
+      and work_forward(stepless, amount, count) returns lines {
+    work_forward(tariff, amount, count) returns same and same == lines
+  }
+}
+
+// The amount is the one with no step, rounded up, whenever that can be sent and is enough.
+pub proof fn the_next_multiple_is_used(
+  tariff: Tariff,
+  need: Sum,
+  count: TransferCount,
+  next: Amount,
+) {
+  spec stepless = Tariff { ..tariff, amount_step: 1 }
+  claim if smallest_amount(stepless, need, count) is some(exact)
+      and next == exact.round_up(tariff.amount_step)
+      and work_forward(stepless, next, count) returns lines
+      and lines.delivered >= need {
+    smallest_amount(tariff, need, count) is some(amount) and amount == next
+  } by {
+    only_multiples_deliver(tariff, next, count, need)
+    if smallest_amount(tariff, need, count) is some(found) {
+      only_multiples_deliver(tariff, found, count, need)
+      multiples_are_a_step_apart(found, next, tariff.amount_step)
+    }
+  }
+}
+
+proof fn only_multiples_deliver(tariff: Tariff, amount: Int, count: Int, need: Sum) {
+  spec stepless = Tariff { ..tariff, amount_step: 1 }
+  claim delivers(tariff, amount, count, need.units)
+    == (amount % tariff.amount_step == 0 and delivers(stepless, amount, count, need.units))
+}
+
+proof fn multiples_are_a_step_apart(low: Int, high: Int, step: Int) {
+  require step > 0
+  claim if low % step == 0 and high % step == 0 and low < high { low + step <= high }
 }
 
 // The family is never promised rupees that the provider won't pay, and never loses more to a

@@ -170,6 +170,7 @@ fn best_quote(request: Request, provider: Provider, position: Size) -> Quote fai
   dates = timelines(provider.schedule, request.sent, most)
   var best: Quote? = none
   for last in 0..dates.size {
+    // The best so far is a true quote, and no count that has been tried beats it.
     invariant if best is some(quote) {
       quote.provider == position and is_right(quote, request, provider)
     }

@@ -268,6 +268,8 @@ pub fn timelines(schedule: Schedule, sent: Date, count: TransferCount) -> List<T
   var all: List<Timeline> = [first]
   for earlier in 1..count {
     invariant all.size == earlier
+
+    // Each timeline so far is right for a transfer with that many ahead of it.
     invariant every at, dates in all { keeps_to(dates, schedule, sent, at) }
 
     next = next_timeline(schedule, sent, all[earlier - 1], earlier) else return all

@@ -300,8 +300,16 @@ fn smallest_in_band(tariff: Tariff, band: FeeBand, need: Sum, count: TransferCou
   if exchanged > band.to * 100 { return none }
   enough = ((exchanged + band.flat.units) * 100).ceil_div(10_000 - band.percent.units)
 
-  // The band, the provider's minimum or its step may force more than enough.
-  amount = max(enough, max(band.from, tariff.min_amount)).round_up(tariff.amount_step)
+  // The band, the provider's minimum or its step may force more than enough. Most providers have no
+  // step, and are spared a division for each band.
+  least = max(enough, max(band.from, tariff.min_amount))
+  amount = if tariff.amount_step == 1 { least } else { least.round_up(tariff.amount_step) }
+
+  // Rounding up passes over no multiple.
+  prove every other: Int {
+    if other >= least and other % tariff.amount_step == 0 { amount <= other }
+  }
+
   if amount > min(band.to, tariff.max_amount) { return none }
 
   // If this amount's payout is over the limit, so is the rest of the band's.

@@ -1,6 +1,6 @@
 # What Arrives in Nepal
 
-A library for Go that works backward from the rupees a family needs by a certain day to ranked transfer quotes from Qatar. Each quote is one transfer, or several equal ones if the worker allows, of the smallest number of whole riyals that leaves the family with that sum after fees, rounding and the trip to collect. It shows every deduction and the arrival date. The caller supplies the providers' terms and presents the choices.
+A library for Go that works backward from the rupees a family needs by a certain day to ranked transfer quotes from Qatar. Each quote is one transfer, or several equal ones if the worker allows, of the smallest number of whole riyals that the provider takes and that leaves the family with that sum after fees, rounding and the trip to collect. It shows every deduction and the arrival date. The caller supplies the providers' terms and presents the choices.
 
 ## Try it
 You need Stet, Go 1.24 or later, and a C compiler.
@@ -58,10 +58,13 @@ for _, quote := range comparison.Quotes {
 
 To allow a split, set the request's `MaxTransfers`, from 1 to 10. Left out or 0, it's 1. A provider is split only if its schedule gives `TransfersPerDay`, from 1 to 100. Every quote lists its `Transfers` in order, and its own money lines are their sums, so `quote.Amount` is the total. `remit.WorkForwardSplit(tariff, amount, count)` gives those sums from the amount of each transfer.
 
-`json.Unmarshal` reads providers in the form of hosts/go/providers.json. It refuses a field that is unknown or given twice, and a null for a cost, a count or a day. A cost, a count of days or a calendar that is left out counts as none.
+If a provider takes only notes, give its tariff an `AmountStep`, in whole riyals from 1 to 1000: `AmountStep: 10` in Go, or `"AmountStep": 10` inside its `"Tariff"` in JSON. Left out or 0, it's 1, and any other number makes the provider invalid. With a step of 10, Himal Express's quote above is QAR 1400. Working forward rounds nothing, and refuses 1393 there with `remit.NotAMultiple`.
+
+`json.Unmarshal` reads providers in the form of hosts/go/providers.json. It refuses a field that is unknown or given twice, and a null for a cost, a count, a step or a day. A cost, a count of days or a calendar that is left out counts as none.
 
 ## How a quote is worked out
 - **Money.** The amount picks a fee band. Its flat fee and its percentage, rounded up to the dirham, come out of the amount. The rest is exchanged, and rounded down to the provider's payout step. The pickup fee and the trip come out of that payout.
+- **The amount's step.** Each transfer is rounded up to a multiple of the provider's `AmountStep`, and every line comes from the rounded amount, so what the extra riyals buy shows in the surplus. If that multiple would be refused, or a jump in the fee would leave it short, the amount is the smallest multiple that will do, and there may be none. The choice of a split and the ranking go by the rounded totals.
 - **Dates.** The transfer is accepted on the provider's first business day, counting the day of sending. It's ready after its processing days. It's collected on the first day that the pickup point is open, the money is ready, and the trip's days have passed since the day of sending. It arrives the trip's days after that.
 - **Splits.** Each transfer has its own band, fees, rounding and pickup fee, and meets the limits by itself. They fill the provider's business days in order. The family makes one trip, and collects them all once the last is ready. The smallest amount is found for each allowed number of transfers, and the one that ranks best is the quote, even where a single transfer would fit. Unequal transfers, or a mix of providers, may cost less and aren't tried.
 - **The calendar.** The day of sending, the due date and each holiday must be Gregorian and before 2070. A later one is refused, since it may be in Bikram Sambat, and a holiday that late makes its provider invalid. A date that the library works out may be after 2069.
@@ -69,9 +72,10 @@ To allow a split, set the request's `MaxTransfers`, from 1 to 10. Left out or 0,
 
 ## What's proved
 For every valid request and list of providers:
-- A quote leaves the family with at least the rupees asked for, and each of its transfers is within the provider's bands and limits.
+- A quote leaves the family with at least the rupees asked for, and each of its transfers is within the provider's bands and limits, and is a multiple of its `AmountStep`.
 - A quote's transfers are equal. There are never more than the worker allowed, or more in a day than the provider accepts, and a provider with no daily count is never split.
-- No single transfer or allowed equal split through that provider would rank above the quote. So a smaller total is passed over only if it would be more days late, or wouldn't arrive by the year 9999.
+- No single transfer or allowed equal split that the provider would take ranks above the quote. So a smaller total in multiples of its step is passed over only if it would be more days late, or wouldn't arrive by the year 9999.
+- For each number of transfers, the amount is the one with no step, rounded up to the step, whenever that can be sent and is enough. A multiple of the step has the lines that it would have with no step.
 - Working a quote's transfers forward gives exactly the lines shown. Each transfer's lines follow the provider's terms and add up, and no deduction is negative. The quote's lines are their sums, with the trip taken once.
 - Rounding adds less than a dirham to the percentage fee. The payout is the most whole payout steps that the riyals left will buy.
 - Each date is the first that the two calendars, the daily count, the processing days and the trip allow. Every transfer is ready by the day of collecting. Money is never accepted, ready or collected on a day when that office is closed.
@@ -87,8 +91,8 @@ For every valid request and list of providers:
 **Checked on every call:** the inputs' ranges, that dates exist and are before 2070, that fee bands don't overlap, and that each calendar opens on some weekday. Invalid input is an error in Go. The check on bands is proved to refuse them just when some amount is in two. It's also proved that no quote comes from a supplied date in 2070 or later, and only tested that earlier ones are accepted. That the other checks draw their lines in the right places is only tested.
 
 **Only tested:** all of the Go code.
-- Carrying values to and from the library. `Compare`, `WorkForward` and `WorkForwardSplit` are checked against a slow, plain version in Go, on 4,000 generated markets, half of which set `MaxTransfers`, and 200 generated tariffs. Other tests have long lists of holidays, bands and providers, both ends of each range, and many callers at once.
-- Reading and writing numbers, dates and JSON, naming the provider whose terms are invalid, and explaining why a date is refused.
+- Carrying values to and from the library. `Compare`, `WorkForward` and `WorkForwardSplit` are checked against a slow, plain version in Go, on 8,000 generated markets, half of which set `MaxTransfers`, and 400 generated tariffs. Half of each are drawn with steps. Other tests have long lists of holidays, bands and providers, both ends of each range, and many callers at once.
+- Reading and writing numbers, dates and JSON, taking a step of 0 for 1, naming the provider whose terms are invalid, and explaining why a date is refused.
 - What the small caller reads and prints, including whether it calls a quote in time.
 - That memory stays level. The process may grow by at most 4 MB over 100,000 calls of each kind, valid or not. This test runs only on Linux.
 

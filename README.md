@@ -74,24 +74,24 @@ If a provider takes only notes, give its tariff an `AmountStep`, in whole riyals
 For every valid request and list of providers:
 - A quote leaves the family with at least the rupees asked for, and each of its transfers is within the provider's bands and limits, and is a multiple of its `AmountStep`.
 - A quote's transfers are equal. There are never more than the worker allowed, or more in a day than the provider accepts, and a provider with no daily count is never split.
-- No single transfer or allowed equal split that the provider would take ranks above the quote. So a smaller total in multiples of its step is passed over only if it would be more days late, or wouldn't arrive by the year 9999.
-- For each number of transfers, the amount is the one with no step, rounded up to the step, whenever that can be sent and is enough. A multiple of the step has the lines that it would have with no step.
+- A quote is the best way to deliver the need through its provider, in one transfer or an allowed number of equal ones. A cheaper one of those is passed over only if it would be more days late, or wouldn't arrive by the year 9999.
+- With an `AmountStep`, each transfer is the smallest amount that would do without one, rounded up to the step, whenever the rounded amount can be sent and is enough. The step adds no charge: an amount that the provider takes has the same fees and payout as it would without one.
 - Working a quote's transfers forward gives exactly the lines shown. Each transfer's lines follow the provider's terms and add up, and no deduction is negative. The quote's lines are their sums, with the trip taken once.
-- Rounding adds less than a dirham to the percentage fee. The payout is the most whole payout steps that the riyals left will buy.
+- In each transfer, rounding adds less than a dirham to the percentage fee, and takes less than one payout step from the rupees. A split is rounded once for each transfer.
 - Each date is the first that the two calendars, the daily count, the processing days and the trip allow. Every transfer is ready by the day of collecting. Money is never accepted, ready or collected on a day when that office is closed.
 - The family never has to collect before they could have got there, setting out on the day of sending, and they have as many days to get home.
 - A quote is marked in time just when it arrives by the due date, and otherwise has the right count of days late.
 - The quotes are in exactly the order given under Ranking, with every tie-break. So a late quote never ranks above one that is in time.
 - Each provider appears once, with a quote or with a true reason for having none.
 - Working forward refuses an amount only if it can't be sent or its transfers together would leave nothing, and the reason that it gives is true.
-- Every call ends, and the library doesn't panic or overflow, as long as memory lasts. How long a call takes isn't proved.
+- Every call of the Stet library ends, and doesn't panic or overflow, as long as memory lasts. How long a call takes isn't proved.
 
-**Where the proofs stop.** They cover the Stet library, from the values that it receives to those that it returns, and take Stet's standard library as given. They say nothing about any Go code. Nothing can check that the rates and holidays you supply are current.
+**Where the proofs stop.** They cover the Stet library, from the values that it receives to those that it returns, and take Stet's standard library as given. They say nothing about any Go code, or about many calls at once. They cover only equal transfers, so unequal ones may cost less, or deliver the need through a provider that has no quote. Nothing can check that the rates and holidays you supply are current.
 
 **Checked on every call:** the inputs' ranges, that dates exist and are before 2070, that fee bands don't overlap, and that each calendar opens on some weekday. Invalid input is an error in Go. The check on bands is proved to refuse them just when some amount is in two. It's also proved that no quote comes from a supplied date in 2070 or later, and only tested that earlier ones are accepted. That the other checks draw their lines in the right places is only tested.
 
 **Only tested:** all of the Go code.
-- Carrying values to and from the library. `Compare`, `WorkForward` and `WorkForwardSplit` are checked against a slow, plain version in Go, on 8,000 generated markets, half of which set `MaxTransfers`, and 400 generated tariffs. Half of each are drawn with steps. Other tests have long lists of holidays, bands and providers, both ends of each range, and many callers at once.
+- Carrying values to and from the library. `Compare`, `WorkForward` and `WorkForwardSplit` are checked against a slow, plain version in Go, on 8,000 generated markets, half of which set `MaxTransfers`, and 400 generated tariffs. Half of each are drawn with steps. Other tests have long lists of holidays, bands and providers, both ends of each range, and 16 callers at once.
 - Reading and writing numbers, dates and JSON, taking a step of 0 for 1, naming the provider whose terms are invalid, and explaining why a date is refused.
 - What the small caller reads and prints, including whether it calls a quote in time.
 - That memory stays level. The process may grow by at most 4 MB over 100,000 calls of each kind, valid or not. This test runs only on Linux.

@@ -7,10 +7,13 @@ import (
 	"fmt"
 	"os"
 	"reflect"
+	"runtime"
+	"runtime/pprof"
 	"slices"
 	"strings"
 	"sync"
 	"testing"
+	"time"
 
 	"remit/remit"
 )
@@ -69,8 +72,18 @@ func workForward(tariff remit.Tariff, amount int64) call {
 	}
 }
 
+func workForwardSplit(tariff remit.Tariff, amount int64, count int) call {
+	return func() outcome {
+		breakdown, err := remit.WorkForwardSplit(tariff, amount, count)
+		return outcome{breakdown: breakdown, err: err}
+	}
+}
+
+// The process's threads may depend on the machine, but not on the number of callers.
+var mostThreads = 50 + 3*max(runtime.NumCPU(), runtime.GOMAXPROCS(0))
+
 // burst releases the callers together, and each takes its calls from the list in turn. Every call has
-// to end as it does alone, both then and afterward.
+// to end as it does alone, both then and afterward, and the threads have to stay few.
 func burst(t *testing.T, callers, callsEach int, calls ...call) {
 	var alone []outcome
 	for _, call := range calls {
@@ -100,6 +113,44 @@ func burst(t *testing.T, callers, callsEach int, calls ...call) {
 
 	for which := range calls {
 		try(which)
+	}
+
+	// Go keeps the threads that it starts, so this is the most that there have been.
+	if threads := pprof.Lookup("threadcreate").Count(); threads > mostThreads {
+		t.Errorf("%d callers left %d threads", callers, threads)
+	}
+}
+
+// A call that lost its place for good would leave the later ones waiting, so this has each way to end.
+func TestThreadsStayFewHoweverACallEnds(t *testing.T) {
+	request, all := market()
+	all = all[:4]
+	split, tooLate := request, request
+	split.Need, split.MaxTransfers = must(remit.ParseRupees("185000")), 10
+	tooLate.Due.Year = 2083
+	noRate, noSuchWeekday := slices.Clone(all), slices.Clone(all)
+	noRate[himal].Tariff.Rate = remit.Rate{}
+	noSuchWeekday[himal].Schedule.PickupDays.Weekend = []time.Weekday{7}
+
+	// With only one band, working forward is often over before the callers can pile up.
+	tariff := all[himal].Tariff
+	tariff.Bands = nil
+	for from := int64(1); from < 5000; from += 20 {
+		tariff.Bands = append(tariff.Bands, remit.FeeBand{From: from, To: from + 19})
+	}
+
+	for name, call := range map[string]call{
+		"a comparison":                        compare(request, all),
+		"a comparison of splits":              compare(split, all),
+		"an invalid request":                  compare(tooLate, all),
+		"a provider that the library refuses": compare(request, noRate),
+		"a provider that Go can't convert":    compare(request, noSuchWeekday),
+		"an amount worked forward":            workForward(tariff, 1393),
+		"a split worked forward":              workForwardSplit(tariff, 2564, 2),
+		"an amount that can't be sent":        workForward(tariff, 15),
+		"an invalid amount":                   workForward(tariff, 0),
+	} {
+		t.Run(name, func(t *testing.T) { burst(t, 2000, 10, call) })
 	}
 }
 

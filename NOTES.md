@@ -16,6 +16,7 @@
 10. However many calls I make, valid or not, memory stays level.
 11. Every transfer that I'm quoted is a multiple of that provider's step.
 12. A provider with no step has the same figures, dates and reasons as one with a step of 1, which takes any whole amount.
+13. However many callers ask at once, my service stays up, its threads don't grow with their number, and each gets the answer or error that it would get alone.
 
 ## Other rules
 - Fees are inside the amount. The amount is every riyal that the worker hands over for one transfer, and it picks the fee band and meets the limits. A provider that adds a flat fee on top has to have its bands and limits restated as totals. Where its fee drops, two bands then overlap, and have to be listed as two providers. A percentage on top can't be stated exactly: 1% on top of 10,000 riyals is quoted as 10,102, and not 10,100.
@@ -30,6 +31,7 @@
 - Every date is Gregorian. One that is supplied with a year of 2070 or later is refused, and never converted from Bikram Sambat. If no such Gregorian day exists, as with 2083-03-32, it's refused in the same words as soon as its text is read, so that error gives the date but not the provider.
 - One provider with invalid terms fails the whole comparison. The error says which, so that the caller can leave it out and ask again.
 - Terms are trusted to be of a sensible size, and there is no limit on bands or holidays. One provider takes seconds if it has 100,000 bands, or 10,000 holidays and millions of processing days.
+- A caller that is waiting its turn has no time limit, and can't be canceled. If every call that's running is a slow one, the rest wait for one of them to end.
 - One transfer's amount is from 1 to 10,000,000 riyals, a rate is above 0 and at most 1,000, and a sum of rupees that is supplied is at most 10,000,000,000, even a need that may be split. These keep the arithmetic within 64 bits. A flat fee is at most 10,000,000 riyals too, and a count of days is from 0 to 2^56. The need and a payout limit have to be above 0, and a percentage fee under 100.
 - A rate has at most 6 decimal places, and money and percentages have 2. Text with more is refused, and never rounded.
 - Fee bands may be in any order and may leave gaps. An amount in a gap can't be sent.

@@ -54,7 +54,9 @@ for _, quote := range comparison.Quotes {
 }
 // Output: Himal Express 1393 50021.40 2027-01-10
 ```
-`comparison.Unavailable` says why each other provider has no quote. `remit.WorkForward(tariff, amount)` goes the other way, from riyals to rupees. Any number of goroutines may call at once, and comparing 50 providers takes about 0.2 ms, or 0.5 ms in up to 10 transfers.
+`comparison.Unavailable` says why each other provider has no quote. `remit.WorkForward(tariff, amount)` goes the other way, from riyals to rupees. Comparing 50 providers takes about 0.2 ms, or 0.5 ms in up to 10 transfers.
+
+Any number of goroutines may call at once. Up to 32 calls run side by side, or two for each core if that's more. Other callers wait their turn without holding a thread, and none is turned away.
 
 To allow a split, set the request's `MaxTransfers`, from 1 to 10. Left out or 0, it's 1. A provider is split only if its schedule gives `TransfersPerDay`, from 1 to 100. Every quote lists its `Transfers` in order, and its own money lines are their sums, so `quote.Amount` is the total. `remit.WorkForwardSplit(tariff, amount, count)` gives those sums from the amount of each transfer.
 
@@ -91,7 +93,8 @@ For every valid request and list of providers:
 **Checked on every call:** the inputs' ranges, that dates exist and are before 2070, that fee bands don't overlap, and that each calendar opens on some weekday. Invalid input is an error in Go. The check on bands is proved to refuse them just when some amount is in two. It's also proved that no quote comes from a supplied date in 2070 or later, and only tested that earlier ones are accepted. That the other checks draw their lines in the right places is only tested.
 
 **Only tested:** all of the Go code.
-- Carrying values to and from the library. `Compare`, `WorkForward` and `WorkForwardSplit` are checked against a slow, plain version in Go, on 8,000 generated markets, half of which set `MaxTransfers`, and 400 generated tariffs. Half of each are drawn with steps. Other tests have long lists of holidays, bands and providers, both ends of each range, and 16 callers at once.
+- Carrying values to and from the library. `Compare`, `WorkForward` and `WorkForwardSplit` are checked against a slow, plain version in Go, on 8,000 generated markets, half of which set `MaxTransfers`, and 400 generated tariffs. Half of each are drawn with steps. Other tests have long lists of holidays, bands and providers, and both ends of each range.
+- That each of 20,000 callers at once gets the answer or error that it would get alone, that threads stay few, and that calls run side by side.
 - Reading and writing numbers, dates and JSON, taking a step of 0 for 1, naming the provider whose terms are invalid, and explaining why a date is refused.
 - What the small caller reads and prints, including whether it calls a quote in time.
 - That memory stays level. The process may grow by at most 4 MB over 100,000 calls of each kind, valid or not. This test runs only on Linux.
@@ -106,5 +109,6 @@ For every valid request and list of providers:
 | hosts/go/remit/ | The Go package. Its plain version is in model_test.go |
 | hosts/go/cmd/quotes/ | The small caller |
 | hosts/go/memory/ | The test that memory stays level |
+| hosts/go/burst/ | The tests of thousands of callers at once |
 | test/hosts.sh | Builds the library and runs the Go tests and the small caller |
 | NOTES.md | The rules that must always hold, and others that aren't given here |

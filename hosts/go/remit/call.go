@@ -1,7 +1,7 @@
 // Package remit compares ways to get a set sum of rupees from Qatar to a family in Nepal by a
 // certain day. It only carries values to and from the Stet library, which makes every decision.
 //
-// Any number of goroutines may call it at once.
+// Any number of goroutines may call it at once. When many do, they wait their turn.
 package remit
 
 // #cgo LDFLAGS: ${SRCDIR}/lib/libremit.a
@@ -30,7 +30,14 @@ type call struct {
 	reason  error // Set if the library will refuse an argument, and its own words wouldn't say enough.
 }
 
+// Each call holds a thread, and Go ends a process that has too many. So a call needs a place in this
+// channel, and other callers wait without a thread. There are more places than cores, so that a few
+// slow calls don't hold up the rest.
+var running = make(chan struct{}, max(32, 2*runtime.NumCPU()))
+
+// begin waits for a place. Don't begin another call before this one ends, or both could wait forever.
 func begin() *call {
+	running <- struct{}{}
 	// The reason why a call stopped belongs to the thread.
 	runtime.LockOSThread()
 	// The library keeps pointers to its heap, so that has to be in C's memory.
@@ -42,6 +49,7 @@ func (c *call) end() {
 	C.free(unsafe.Pointer(c.heap))
 	c.pins.Unpin()
 	runtime.UnlockOSThread()
+	<-running
 }
 
 // check returns an error if the library stopped the call, as it does for a value that breaks a rule.

@@ -1,6 +1,7 @@
 package remit
 
 import (
+	"runtime"
 	"sync"
 	"testing"
 	"time"
@@ -20,6 +21,7 @@ func TestACallerThatIsDelayedStillGetsItsOwnError(t *testing.T) {
 		go func() {
 			defer callers.Done()
 			for range 20 {
+				// One call inside another is safe only while there are more places than callers.
 				c := begin()
 				_, want := WorkForward(tariff, amount)
 				time.Sleep(time.Millisecond)
@@ -33,4 +35,24 @@ func TestACallerThatIsDelayedStillGetsItsOwnError(t *testing.T) {
 		}()
 	}
 	callers.Wait()
+}
+
+func TestASlowCallOnEveryCoreDoesNotHoldUpAnother(t *testing.T) {
+	for range runtime.NumCPU() {
+		slow := begin()
+		defer slow.end()
+	}
+	answered := make(chan error, 1)
+	go func() {
+		_, err := Compare(schoolFees(), providers())
+		answered <- err
+	}()
+	select {
+	case err := <-answered:
+		if err != nil {
+			t.Error(err)
+		}
+	case <-time.After(30 * time.Second):
+		t.Error("it waited for the slow calls to end")
+	}
 }

@@ -33,5 +33,10 @@ expect_refusal '^quotes: invalid request' 0 2027-01-07 2027-01-10
 calendar='dates must be Gregorian and before 2070.*Bikram Sambat'
 expect_refusal "$calendar" 50000 2027-01-07 2083-09-26
 expect_refusal "$calendar" 50000 2083-09-23 2027-01-10
+calendar='dates must be Gregorian and from 2000 on.*Hijri'
+expect_refusal "$calendar" 50000 1448-07-29 2027-01-10
+expect_refusal "$calendar" 50000 1448-02-30 2027-01-10
+expect_refusal "$calendar" 50000 1999-12-31 2027-01-10
+expect_refusal "$calendar" 50000 2027-01-07 1448-08-02
 expect_refusal 'number of transfers' 185000 2027-01-07 2027-01-10 two
 expect_refusal '^quotes: invalid request.*TransferCount' 185000 2027-01-07 2027-01-10 11

@@ -272,13 +272,14 @@ pub proof fn the_family_can_make_the_trip(request: Request, providers: [Provider
   }
 }
 
-// No quote rests on a date that may have been meant in Bikram Sambat, where 2070 began in 2013.
+// No quote rests on a date that may have been meant in Bikram Sambat, where 2070 began in 2013, or
+// in the Hijri calendar, where 2000 is centuries away.
 pub proof fn no_quote_is_from_another_calendar(request: Request, providers: [Provider]) {
   claim every quote in compare(request, providers).quotes {
     schedule = providers[quote.provider].schedule
-    request.sent.year < 2070
-      and request.due.year < 2070
-      and (every holiday in schedule.business_days.holidays { holiday.year < 2070 })
-      and every holiday in schedule.pickup_days.holidays { holiday.year < 2070 }
+    2000 <= request.sent.year < 2070
+      and 2000 <= request.due.year < 2070
+      and (every holiday in schedule.business_days.holidays { 2000 <= holiday.year < 2070 })
+      and every holiday in schedule.pickup_days.holidays { 2000 <= holiday.year < 2070 }
   }
 }

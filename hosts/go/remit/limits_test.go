@@ -104,10 +104,10 @@ func TestADateThatDoesNotExistIsAnErrorWhereverItIs(t *testing.T) {
 	}
 }
 
-// A month in Bikram Sambat has up to 32 days, so not all of its dates exist in the Gregorian calendar.
-// Those need the same explanation as the rest.
-func TestADateIsRefusedForItsYearJustFrom2070WhereverItIs(t *testing.T) {
-	for seed := range uint64(2000) {
+// A month in Bikram Sambat has up to 32 days, and the second Hijri month can have 30, so not all of their
+// dates exist in the Gregorian calendar. Those need the same explanation as the rest.
+func TestADateIsRefusedForItsYearJustOutside2000To2069WhereverItIs(t *testing.T) {
+	for seed := range uint64(4000) {
 		r := rand.New(rand.NewPCG(seed, 0))
 		request, all := randomMarket(r)
 		dates, owners := []*Date{&request.Sent, &request.Due}, map[*Date]int{}
@@ -119,11 +119,15 @@ func TestADateIsRefusedForItsYearJustFrom2070WhereverItIs(t *testing.T) {
 			}
 		}
 		date := oneOf(r, dates...)
-		*date = Date{oneOf(r, 2069, 2070, 2083, r.IntN(2070), 2070+r.IntN(9000)), time.Month(1 + r.IntN(12)), oneOf(r, 1, 1+r.IntN(28), 29+r.IntN(4))}
-		isTooLate, exists := date.Year >= 2070, date.plus(0) == *date
+		year := oneOf(r, r.IntN(2000), 1448, 1999, 2000, 2000+r.IntN(70), 2069, 2070, 2083, 2070+r.IntN(9000))
+		*date = Date{year, time.Month(1 + r.IntN(12)), oneOf(r, 1, 1+r.IntN(28), 29+r.IntN(4))}
+		isTooEarly, isTooLate, exists := year < 2000, year >= 2070, date.plus(0) == *date
+		isExplained := func(err error) bool {
+			return explainsHijri(err) == isTooEarly && explainsTheCalendar(err) == isTooLate
+		}
 
 		_, err := Compare(request, all)
-		if explainsTheCalendar(err) != isTooLate || (err == nil) != (exists && !isTooLate) {
+		if !isExplained(err) || (err == nil) != (exists && !isTooEarly && !isTooLate) {
 			t.Fatalf("seed %d: got %v for %v", seed, err, date)
 		}
 		var invalid *InvalidProvider
@@ -131,7 +135,7 @@ func TestADateIsRefusedForItsYearJustFrom2070WhereverItIs(t *testing.T) {
 		if err != nil && (errors.As(err, &invalid) != isHoliday || isHoliday && invalid.Provider != owner) {
 			t.Fatalf("seed %d: %v was blamed on the wrong part: %v", seed, date, err)
 		}
-		if _, err := ParseDate(date.String()); err != nil && explainsTheCalendar(err) != isTooLate {
+		if _, err := ParseDate(date.String()); err != nil && !isExplained(err) {
 			t.Fatalf("seed %d: got %v in reading %v", seed, err, date)
 		}
 	}

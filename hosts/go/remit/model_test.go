@@ -178,7 +178,9 @@ func randomCalendar(r *rand.Rand, near Date) (c Calendar) {
 	}
 	for range oneOf(r, 0, 1, 3, 15) {
 		// Some are on the same day of another year, and mustn't count.
-		c.Holidays = append(c.Holidays, near.plus(r.IntN(20)-2+oneOf(r, 0, 0, 0, 365, -365)))
+		if holiday := near.plus(r.IntN(20) - 2 + oneOf(r, 0, 0, 0, 365, -365)); holiday.Year >= 2000 {
+			c.Holidays = append(c.Holidays, holiday)
+		}
 	}
 	return c
 }
@@ -189,8 +191,8 @@ func randomSchedule(r *rand.Rand, near Date) Schedule {
 }
 
 func randomMarket(r *rand.Rand) (Request, []Provider) {
-	// The ends of a year and of February are near, in leap years and others, and so is day 0.
-	sent := oneOf(r, january(7), Date{2027, 12, 20}, Date{2028, 2, 20}, Date{1900, 2, 20}, Date{1969, 12, 20}).plus(r.IntN(12))
+	// The ends of a year and of February are near, in leap years and others, and so is the first day allowed.
+	sent := oneOf(r, january(7), Date{2027, 12, 20}, Date{2028, 2, 20}, Date{2000, 2, 20}, Date{2000, 1, 3}).plus(r.IntN(12))
 	request := Request{Need: Rupees{1 + r.Int64N(500_000)}, Sent: sent, Due: sent.plus(r.IntN(16) - 2)}
 
 	// Providers share a few tariffs, with small changes in the fare, so that prices often tie.

@@ -12,7 +12,7 @@
 6. The arrival date never counts on a day when the provider or the pickup point is closed.
 7. No provider goes missing: each one gets a quote, or a true reason why it has none.
 8. A quote never has the family collect before they could have got there, and each of its dates is the first that is possible.
-9. No quote is ever worked out from a supplied date in 2070 or later.
+9. No quote is ever worked out from a supplied date before 2000, or in 2070 or later.
 10. However many calls I make, valid or not, memory stays level.
 11. Every transfer that I'm quoted is a multiple of that provider's step.
 12. A provider with no step has the same figures, dates and reasons as one with a step of 1, which takes any whole amount.
@@ -28,7 +28,7 @@
 - The due date itself is in time. If the school needs the money the evening before, ask for the day before.
 - A provider's cut-off hour is the caller's business, since the library knows only dates. After the cut-off, the caller passes the next day as the day of sending, which moves every provider in that comparison.
 - A cost, a count of days or a calendar that is left out counts as none. So a provider with no schedule is instant and always open.
-- Every date is Gregorian. One that is supplied with a year of 2070 or later is refused, and never converted from Bikram Sambat. If no such Gregorian day exists, as with 2083-03-32, it's refused in the same words as soon as its text is read, so that error gives the date but not the provider.
+- Every date is Gregorian. One that is supplied with a year outside 2000 to 2069 is refused, and never converted from Hijri or Bikram Sambat. A date that is left out in Go is in the year 0, and is refused as too early. If no such Gregorian day exists, as with 1448-02-30 or 2083-03-32, it's refused in the same words as soon as its text is read, so that error gives the date but not the provider.
 - One provider with invalid terms fails the whole comparison. The error says which, so that the caller can leave it out and ask again.
 - Terms are trusted to be of a sensible size, and there is no limit on bands or holidays. One provider takes seconds if it has 100,000 bands, or 10,000 holidays and millions of processing days.
 - A caller that is waiting its turn has no time limit, and can't be canceled. If every call that's running is a slow one, the rest wait for one of them to end.

@@ -69,7 +69,7 @@ If a provider takes only notes, give its tariff an `AmountStep`, in whole riyals
 - **The amount's step.** Each transfer is rounded up to a multiple of the provider's `AmountStep`, and every line comes from the rounded amount, so what the extra riyals buy shows in the surplus. If that multiple would be refused, or a jump in the fee would leave it short, the amount is the smallest multiple that will do, and there may be none. The choice of a split and the ranking go by the rounded totals.
 - **Dates.** The transfer is accepted on the provider's first business day, counting the day of sending. It's ready after its processing days. It's collected on the first day that the pickup point is open, the money is ready, and the trip's days have passed since the day of sending. It arrives the trip's days after that.
 - **Splits.** Each transfer has its own band, fees, rounding and pickup fee, and meets the limits by itself. They fill the provider's business days in order. The family makes one trip, and collects them all once the last is ready. The smallest amount is found for each allowed number of transfers, and the one that ranks best is the quote, even where a single transfer would fit. Unequal transfers, or a mix of providers, may cost less and aren't tried.
-- **The calendar.** The day of sending, the due date and each holiday must be Gregorian and before 2070. A later one is refused, since it may be in Bikram Sambat, and a holiday that late makes its provider invalid. A date that the library works out may be after 2069.
+- **The calendar.** The day of sending, the due date and each holiday must be Gregorian, from 2000 on and before 2070. An earlier one is refused, since it may be Hijri, and so is a later one, which may be in Bikram Sambat. A holiday outside those years makes its provider invalid. A date that the library works out may be after 2069.
 - **Ranking.** Quotes that are in time come first, smallest total first. Late ones follow, least late first and then cheapest. Ties go to fewer transfers, then more rupees delivered, then the earlier arrival, then the caller's order.
 
 ## What's proved
@@ -90,7 +90,7 @@ For every valid request and list of providers:
 
 **Where the proofs stop.** They cover the Stet library, from the values that it receives to those that it returns, and take Stet's standard library as given. They say nothing about any Go code, or about many calls at once. They cover only equal transfers, so unequal ones may cost less, or deliver the need through a provider that has no quote. Nothing can check that the rates and holidays you supply are current.
 
-**Checked on every call:** the inputs' ranges, that dates exist and are before 2070, that fee bands don't overlap, and that each calendar opens on some weekday. Invalid input is an error in Go. The check on bands is proved to refuse them just when some amount is in two. It's also proved that no quote comes from a supplied date in 2070 or later, and only tested that earlier ones are accepted. That the other checks draw their lines in the right places is only tested.
+**Checked on every call:** the inputs' ranges, that dates exist and are from 2000 to 2069, that fee bands don't overlap, and that each calendar opens on some weekday. Invalid input is an error in Go. The check on bands is proved to refuse them just when some amount is in two. It's also proved that no quote comes from a supplied date before 2000 or after 2069, and only tested that those between are accepted. That the other checks draw their lines in the right places is only tested.
 
 **Only tested:** all of the Go code.
 - Carrying values to and from the library. `Compare`, `WorkForward` and `WorkForwardSplit` are checked against a slow, plain version in Go, on 8,000 generated markets, half of which set `MaxTransfers`, and 400 generated tariffs. Half of each are drawn with steps. Other tests have long lists of holidays, bands and providers, and both ends of each range.

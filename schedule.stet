@@ -14,12 +14,16 @@ pub table Weekday | number: Int {
   sunday          | 7
 }
 
+// Qatar also uses the Hijri calendar, which is nearly six centuries behind. Taken as Gregorian, a
+// day of sending in it would put every quote in time.
+export const first_accepted_year = 2000
+
 // Nepal's own calendar, Bikram Sambat, is about 57 years ahead. Taken as Gregorian, a due date in
 // it would put every quote in time, and a holiday would close nothing.
 export const first_refused_year = 2070
 
 // A date that comes from the caller. One that is worked out from it may be later.
-pub type SuppliedDate = Date where it.year < first_refused_year
+pub type SuppliedDate = Date where first_accepted_year <= it.year < first_refused_year
 
 // The days on which an office is closed. The lists may be in any order, and may have repeats.
 pub data Calendar { weekend: List<Weekday> = [], holidays: List<SuppliedDate> = [] }

@@ -5,11 +5,13 @@ import "C"
 
 import (
 	"fmt"
+	"strings"
 	"time"
 )
 
-// Date is a Gregorian day with no time or zone. It's written as 2027-01-31. Compare refuses one in 2070
-// or later, which may be in Bikram Sambat, though the dates that it works out can be that late.
+// Date is a Gregorian day with no time or zone. It's written as 2027-01-31. Compare refuses one before
+// 2000, which may be Hijri. It also refuses one in 2070 or later, which may be in Bikram Sambat, though
+// the dates that it works out can be that late.
 type Date struct {
 	Year  int
 	Month time.Month
@@ -19,17 +21,28 @@ type Date struct {
 func ParseDate(text string) (Date, error) {
 	t, err := time.Parse(time.DateOnly, text)
 	if err != nil {
-		// Bikram Sambat has days that Go can't read, such as 2083-03-32.
+		// Other calendars have days that Go can't read, such as 1448-02-30 and 2083-03-32. A year has at
+		// least four digits, so 08-01-2027 isn't taken for one of those.
 		var year int
-		if _, err := fmt.Sscanf(text, "%d-", &year); err == nil && year >= C.remit_first_refused_year {
-			return Date{}, wrongCalendar(text)
+		_, err := fmt.Sscanf(text, "%d-", &year)
+		if err == nil && strings.Index(text, "-") >= 4 && isRefusedYear(year) {
+			return Date{}, wrongCalendar(text, year)
 		}
 		return Date{}, fmt.Errorf("%q isn't a date such as 2027-01-31", text)
 	}
 	return Date{t.Year(), t.Month(), t.Day()}, nil
 }
 
-func wrongCalendar(date string) error {
+func isRefusedYear(year int) bool {
+	return year < C.remit_first_accepted_year || year >= C.remit_first_refused_year
+}
+
+// wrongCalendar explains why a date in a refused year is refused.
+func wrongCalendar(date string, year int) error {
+	if year < C.remit_first_accepted_year {
+		return fmt.Errorf("%q is refused: dates must be Gregorian and from %d on, and not in the Hijri calendar",
+			date, C.remit_first_accepted_year)
+	}
 	return fmt.Errorf("%q is refused: dates must be Gregorian and before %d, and not in Bikram Sambat",
 		date, C.remit_first_refused_year)
 }
@@ -100,8 +113,8 @@ func (c *call) weekday(day time.Weekday) C.remit_Weekday {
 }
 
 func (c *call) date(d Date) C.remit_Date {
-	if d.Year >= C.remit_first_refused_year {
-		c.reason = wrongCalendar(d.String())
+	if isRefusedYear(d.Year) {
+		c.reason = wrongCalendar(d.String(), d.Year)
 	}
 	return C.remit_Date{year: C.int64_t(d.Year), month: C.int64_t(d.Month), day: C.int64_t(d.Day)}
 }

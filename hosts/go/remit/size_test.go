@@ -10,11 +10,8 @@ import (
 func market(count, bands, holidays int) []Provider {
 	var calendar Calendar
 	for i := range holidays {
-		day := time.Date(2027, time.January, 1+3*i, 0, 0, 0, 0, time.UTC)
-		if day.Year() >= 2070 { // That would be refused, so a very long list goes on into the past.
-			day = time.Date(2027, time.January, 1-3*i, 0, 0, 0, 0, time.UTC)
-		}
-		calendar.Holidays = append(calendar.Holidays, Date{day.Year(), day.Month(), day.Day()})
+		// A very long list repeats itself, since a day in 2070 would be refused.
+		calendar.Holidays = append(calendar.Holidays, january(1).plus(3*(i%5000)))
 	}
 	all := make([]Provider, count)
 	for i := range all {
@@ -53,8 +50,8 @@ func TestTheLargestSumOverTheLongestTime(t *testing.T) {
 	tariff := Tariff{
 		Bands: []FeeBand{{From: 1, To: 10_000_000}}, MinAmount: 1, MaxAmount: 10_000_000, Rate: must(ParseRate("1000")),
 	}
-	request := Request{Need: rupees("10000000000"), Sent: Date{0, 1, 1}, Due: Date{2069, 12, 31}}
-	schedule := Schedule{ProcessingDays: 3_652_424}
+	request := Request{Need: rupees("10000000000"), Sent: Date{2000, 1, 1}, Due: Date{2069, 12, 31}}
+	schedule := Schedule{ProcessingDays: 2_921_939}
 	quote := must(Compare(request, []Provider{{"", tariff, schedule}})).Quotes[0]
 	if quote.Amount != 10_000_000 || quote.Delivered != request.Need ||
 		quote.Arrives != (Date{9999, 12, 31}) || quote.DaysLate != 2_896_372 {
@@ -65,10 +62,10 @@ func TestTheLargestSumOverTheLongestTime(t *testing.T) {
 func TestTheLargestSplitOverTheLongestTime(t *testing.T) {
 	tariff := unlimited()
 	tariff.Rate, tariff.PickupFee, tariff.TripCost = must(ParseRate("1000")), rupees("8000000000"), rupees("10000000000")
-	request := Request{Need: rupees("10000000000"), Sent: Date{0, 1, 1}, Due: Date{2069, 12, 31}, MaxTransfers: 10}
+	request := Request{Need: rupees("10000000000"), Sent: Date{2000, 1, 1}, Due: Date{2069, 12, 31}, MaxTransfers: 10}
 	comparison := must(Compare(request, []Provider{
-		{"", tariff, Schedule{ProcessingDays: 3_652_415, TransfersPerDay: 1}},
-		{"", tariff, Schedule{ProcessingDays: 3_652_416, TransfersPerDay: 1}},
+		{"", tariff, Schedule{ProcessingDays: 2_921_930, TransfersPerDay: 1}},
+		{"", tariff, Schedule{ProcessingDays: 2_921_931, TransfersPerDay: 1}},
 	}))
 	quote := comparison.Quotes[0]
 	if quote.Amount != 100_000_000 || quote.Breakdown != must(plainForward(tariff, 10_000_000, 10)) ||

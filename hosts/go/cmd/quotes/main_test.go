@@ -82,6 +82,7 @@ func TestEachFigureAndReasonIsPrintedInItsOwnPlace(t *testing.T) {
    NPR 50336.92 - 6.92 rounding = NPR 50330.00 paid out
    NPR 50330.00 - 100.00 pickup fee - 350.00 trip = NPR 49880.00 at home (4.50 over)
    Accepted 2027-01-10, ready 2027-01-12, collected 2027-01-14
+   This assumes that the rate is still 36.542500 on 2027-01-10. Check it before you pay.
 
 No quote from No bands: no amount within its limits delivers enough
 
@@ -110,11 +111,26 @@ func TestEachFigureOfASplitIsPrintedInItsOwnPlace(t *testing.T) {
       Ready 2027-01-13, with a pickup fee of NPR 100.00
    NPR 185600.00 in all - 200.00 pickup fees - 350.00 trip = NPR 185050.00 at home (4.50 over)
    Collect them together on 2027-01-14
+   This assumes that the rate is still 36.542500 on 2027-01-12. Check it before you pay.
 `
 	var out strings.Builder
 	err := run([]string{fileOf(t, "["+daily+"]"), "185045.5", "2027-01-08", "2027-01-15", "2"}, &out)
 	if err != nil || out.String() != want {
 		t.Errorf("got %v and\n%s", err, &out)
+	}
+}
+
+func TestATransferThatWaitsForTheProviderToOpenEndsWithAWarning(t *testing.T) {
+	var out strings.Builder
+	err := run([]string{"../../providers.json", "50000", "2027-01-08", "2027-01-10"}, &out)
+	for _, ending := range []string{
+		"   This assumes that the rate is still 36.542500 on 2027-01-09. Check it before you pay.\n\n3. Dhow",
+		"   Accepted 2027-01-08, ready 2027-01-10, collected 2027-01-10\n\n2. Corniche",
+		"   This assumes that the rate is still 37.100000 on 2027-01-10. Check it before you pay.\n\nNo quote",
+	} {
+		if err != nil || !strings.Contains(out.String(), ending) {
+			t.Errorf("got %v and no %q in\n%s", err, ending, &out)
+		}
 	}
 }
 

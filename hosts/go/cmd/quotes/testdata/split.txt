@@ -12,6 +12,7 @@ NPR 185000.00 by 2027-01-10, sent on 2027-01-07
       Ready 2027-01-10, with a pickup fee of NPR 0.00
    NPR 185000.00 in all - 0.00 pickup fees - 0.00 trip = NPR 185000.00 at home (0.00 over)
    Collect them together on 2027-01-10
+   This assumes that the rate is still 36.300000 on 2027-01-08. Check it before you pay.
 
 2. Corniche Exchange, cash in town
    QAR 5132 in all, in 2 separate transfers. Arrives 2027-01-07, in time.

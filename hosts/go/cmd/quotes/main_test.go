@@ -2,10 +2,14 @@ package main
 
 import (
 	"errors"
+	"fmt"
+	"math/rand/v2"
 	"os"
 	"path/filepath"
+	"regexp"
 	"strings"
 	"testing"
+	"time"
 )
 
 func fileOf(t *testing.T, providers string) string {
@@ -131,6 +135,42 @@ func TestATransferThatWaitsForTheProviderToOpenEndsWithAWarning(t *testing.T) {
 		if err != nil || !strings.Contains(out.String(), ending) {
 			t.Errorf("got %v and no %q in\n%s", err, ending, &out)
 		}
+	}
+}
+
+// This reads each quote as the worker would, and goes only by the days and the rate that it shows him.
+func TestAQuoteHasAWarningJustWhenItHasHimPayOnALaterDay(t *testing.T) {
+	payDay := regexp.MustCompile(`(?:Accepted|hand over QAR \d+ on) ([\d-]+)`)
+	rate := regexp.MustCompile(`, at ([\d.]+)`)
+	type kind struct{ isSplit, startsLater, endsLater bool }
+	seen := map[kind]bool{}
+	for seed := range uint64(500) {
+		r := rand.New(rand.NewPCG(seed, 0))
+		sent := time.Date(2027, time.January, 25+r.IntN(14), 0, 0, 0, 0, time.UTC).Format(time.DateOnly)
+		need, most := fmt.Sprint(1+r.IntN(400_000)), fmt.Sprint(1+r.IntN(10))
+		var out strings.Builder
+		if err := run([]string{"../../providers.json", need, sent, "2027-02-04", most}, &out); err != nil {
+			t.Fatal(err)
+		}
+		for _, part := range strings.Split(strings.TrimSuffix(out.String(), "\n"), "\n\n") {
+			days, last := payDay.FindAllStringSubmatch(part, -1), sent
+			for _, day := range days {
+				last = max(last, day[1])
+			}
+			want := ""
+			if last > sent {
+				want = " the rate is still " + rate.FindStringSubmatch(part)[1] + " on " + last + ". Check it before you pay."
+			}
+			if _, got, _ := strings.Cut(part, "\n   This assumes that"); got != want {
+				t.Fatalf("sent on %s, want %q at the end of\n%s", sent, want, part)
+			}
+			if days != nil {
+				seen[kind{len(days) > 1, days[0][1] > sent, last > sent}] = true
+			}
+		}
+	}
+	if len(seen) != 5 {
+		t.Errorf("some kind of quote was never tried: %+v", seen)
 	}
 }
 

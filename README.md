@@ -21,7 +21,10 @@ NPR 50000.00 by 2027-01-10, sent on 2027-01-07
    NPR 50000.00 - 0.00 pickup fee - 0.00 trip = NPR 50000.00 at home (0.00 over)
    Accepted 2027-01-07, ready 2027-01-09, collected 2027-01-10
 ```
-A fifth argument is the most transfers that the worker will make. With `185000 2027-01-07 2027-01-10 2`, the first quote has him hand Himal Express QAR 2564 on the 7th, and again on the 8th.
+A fifth argument is the most transfers that the worker will make. With `185000 2027-01-07 2027-01-10 2`, the first quote has him hand Himal Express QAR 2564 on the 7th, and again on the 8th. So it ends with a warning:
+```
+   This assumes that the rate is still 36.300000 on 2027-01-08. Check it before you pay.
+```
 
 ## Call it from Go
 After building it as above, add `require remit v0.0.0` and `replace remit => PATH/TO/hosts/go` to your go.mod, and import `remit/remit`.
@@ -60,6 +63,15 @@ Any number of goroutines may call at once. Up to 32 calls run side by side, or t
 
 To allow a split, set the request's `MaxTransfers`, from 1 to 10. Left out or 0, it's 1. A provider is split only if its schedule gives `TransfersPerDay`, from 1 to 100. Every quote lists its `Transfers` in order, and its own money lines are their sums, so `quote.Amount` is the total. `remit.WorkForwardSplit(tariff, amount, count)` gives those sums from the amount of each transfer.
 
+**A quote assumes that the rate you supply still holds when each transfer is accepted.** That can be after the day of sending, if the provider is closed then or a split takes several days. If the rate falls meanwhile, the family can be left short. Warn the worker, as the small caller does, when a quote's last transfer is on a later day:
+
+```go
+if last := quote.Transfers[len(quote.Transfers)-1]; last.Accepted != request.Sent {
+	// This quote counts on quote.Rate holding until last.Accepted.
+}
+```
+Don't go by `quote.Accepted`, which is the first transfer's day.
+
 If a provider takes only notes, give its tariff an `AmountStep`, in whole riyals from 1 to 1000: `AmountStep: 10` in Go, or `"AmountStep": 10` inside its `"Tariff"` in JSON. Left out or 0, it's 1, and any other number makes the provider invalid. With a step of 10, Himal Express's quote above is QAR 1400. Working forward rounds nothing, and refuses 1393 there with `remit.NotAMultiple`.
 
 `json.Unmarshal` reads providers in the form of hosts/go/providers.json. It refuses a field that is unknown or given twice, and a null for a cost, a count, a step or a day. A cost, a count of days or a calendar that is left out counts as none.
@@ -88,7 +100,7 @@ For every valid request and list of providers:
 - Working forward refuses an amount only if it can't be sent or its transfers together would leave nothing, and the reason that it gives is true.
 - Every call of the Stet library ends, and doesn't panic or overflow, as long as memory lasts. How long a call takes isn't proved.
 
-**Where the proofs stop.** They cover the Stet library, from the values that it receives to those that it returns, and take Stet's standard library as given. They say nothing about any Go code, or about many calls at once. They cover only equal transfers, so unequal ones may cost less, or deliver the need through a provider that has no quote. Nothing can check that the rates and holidays you supply are current.
+**Where the proofs stop.** They cover the Stet library, from the values that it receives to those that it returns, and take Stet's standard library as given. They say nothing about any Go code, or about many calls at once. They cover only equal transfers, so unequal ones may cost less, or deliver the need through a provider that has no quote. Nothing can check that the rates and holidays you supply are current, or that a rate will hold until a later transfer.
 
 **Checked on every call:** the inputs' ranges, that dates exist and are from 2000 to 2069, that fee bands don't overlap, and that each calendar opens on some weekday. Invalid input is an error in Go. The check on bands is proved to refuse them just when some amount is in two. It's also proved that no quote comes from a supplied date before 2000 or after 2069, and only tested that those between are accepted. That the other checks draw their lines in the right places is only tested.
 
@@ -96,7 +108,7 @@ For every valid request and list of providers:
 - Carrying values to and from the library. `Compare`, `WorkForward` and `WorkForwardSplit` are checked against a slow, plain version in Go, on 8,000 generated markets, half of which set `MaxTransfers`, and 400 generated tariffs. Half of each are drawn with steps. Other tests have long lists of holidays, bands and providers, and both ends of each range.
 - That each of 20,000 callers at once gets the answer or error that it would get alone, that threads stay few, and that calls run side by side.
 - Reading and writing numbers, dates and JSON, taking a step of 0 for 1, naming the provider whose terms are invalid, and explaining why a date is refused.
-- What the small caller reads and prints, including whether it calls a quote in time.
+- What the small caller reads and prints, including whether it calls a quote in time, and whether it warns of a later day's rate.
 - That memory stays level. The process may grow by at most 4 MB over 100,000 calls of each kind, valid or not. This test runs only on Linux.
 
 ## Where things are

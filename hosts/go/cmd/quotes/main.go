@@ -43,6 +43,10 @@ func run(args []string, out io.Writer) error {
 	for i, quote := range comparison.Quotes {
 		fmt.Fprintf(&page, "\n%d. %s\n", i+1, providers[quote.Provider].Name)
 		printQuote(&page, quote)
+		if last := quote.Transfers[len(quote.Transfers)-1]; last.Accepted != sent {
+			fmt.Fprintf(&page, "   This assumes that the rate is still %v on %v. Check it before you pay.\n",
+				quote.Rate, last.Accepted)
+		}
 	}
 	for _, leftOut := range comparison.Unavailable {
 		fmt.Fprintf(&page, "\nNo quote from %s: %s\n", providers[leftOut.Provider].Name, leftOut.Reason)

@@ -4,6 +4,7 @@ import (
 	"encoding/json"
 	"fmt"
 	"math/rand/v2"
+	"os"
 	"reflect"
 	"strings"
 	"testing"
@@ -195,4 +196,36 @@ func TestANullIsOnlyAcceptedForAListALimitOrAName(t *testing.T) {
 			}
 		}
 	})
+}
+
+func TestAnErrorInReadingASampleProviderSaysWhoseItIs(t *testing.T) {
+	_, all := sample(t)
+	text := string(must(os.ReadFile("../providers.json")))
+	for _, c := range []struct {
+		provider       int
+		good, bad, why string
+	}{
+		{himal, `"Rate": 36.3,`, `"Rate": 36.300000000000004,`, `Tariff: Rate: "36.300000000000004" has more than 6 decimal places`},
+		{dhow, `"TripCost": 600`, `"TripCost": -5`, `Tariff: TripCost: "-5" isn't a number such as 12 or 12.50`},
+		{corniche, "2027-01-11", "2027-02-30", `Schedule: PickupDays: Holidays: "2027-02-30" isn't a date such as 2027-01-31`},
+		{corniche, "2027-01-11", "2083-03-32", `Schedule: PickupDays: Holidays: "2083-03-32" is refused: ` +
+			`dates must be Gregorian and before 2070, and not in Bikram Sambat`},
+		{corniche, "2027-01-11", "1448-02-30", `Schedule: PickupDays: Holidays: "1448-02-30" is refused: ` +
+			`dates must be Gregorian and from 2000 on, and not in the Hijri calendar`},
+		{pocket, `"Rate": 36.8`, `"Fee": 1, "Rate": 36.8`, `Tariff: unknown field "Fee"`},
+	} {
+		name := `"` + all[c.provider].Name + `"`
+		nameFirst := strings.Replace(text, c.good, c.bad, 1)
+		before, after, _ := strings.Cut(nameFirst, `"Name": `+name+",")
+		nameLast := before + strings.Replace(after, "\n  }", `, "Name": `+name+"}", 1)
+		for spoiled, want := range map[string]string{
+			nameFirst:      "provider " + name + ": " + c.why,
+			nameLast:       "provider " + name + ": " + c.why,
+			before + after: c.why,
+		} {
+			if _, err := readLike(all, spoiled); err == nil || err.Error() != want {
+				t.Errorf("got %v, want %s", err, want)
+			}
+		}
+	}
 }

@@ -6,6 +6,7 @@ import (
 	"math/rand/v2"
 	"os"
 	"reflect"
+	"slices"
 	"strings"
 	"testing"
 )
@@ -226,6 +227,74 @@ func TestAnErrorInReadingASampleProviderSaysWhoseItIs(t *testing.T) {
 			if _, err := readLike(all, spoiled); err == nil || err.Error() != want {
 				t.Errorf("got %v, want %s", err, want)
 			}
+		}
+	}
+}
+
+// spoiled returns a field with each value in it replaced, followed by an unknown field, or repeated.
+func spoiled(field string) (all []string) {
+	text := "{" + field + "}"
+	for _, s := range spansIn(text) {
+		value := text[s.start:s.end]
+		bad := []string{"null", "-5", "1.23456789", `"2027-02-30"`, "[true]", `{"Name": "Other"}`}
+		if s.name != "" {
+			bad = append(bad, value+`, "Fee": 1`, fmt.Sprintf("%s, %q: %s", value, s.name, value))
+		}
+		for _, instead := range bad {
+			all = append(all, text[1:s.start]+instead+text[s.end:len(text)-1])
+		}
+	}
+	return all
+}
+
+func TestAnyErrorInReadingAProviderAddsItsNameWhereverThatComes(t *testing.T) {
+	read := func(fields []string) error {
+		_, err := readLike([]Provider{}, `[{"Name": "Before"}, {`+strings.Join(fields, ",")+`}, {"Name": "After"}]`)
+		return err
+	}
+	refused := 0
+	for seed := range uint64(10) {
+		r := rand.New(rand.NewPCG(seed, 0))
+		valid := []string{
+			`"Tariff":` + string(must(json.Marshal(randomTariff(r)))),
+			`"Schedule":` + string(must(json.Marshal(randomSchedule(r, january(7))))),
+		}
+		for i := range valid {
+			for _, field := range spoiled(valid[i]) {
+				fields := slices.Clone(valid)
+				fields[i] = field
+				nameless := read(fields)
+				if nameless == nil {
+					continue
+				}
+				refused++
+				name := oneOf(r, "Himal Express", "हिमाल", `"Fast" & 100% safe`, "Two\nlines")
+				given := fmt.Sprintf("%q:%s", oneOf(r, "Name", "name", "NAME"), must(json.Marshal(name)))
+				fields = slices.Insert(fields, r.IntN(3), given)
+				if err, want := read(fields), fmt.Sprintf("provider %q: %v", name, nameless); fmt.Sprint(err) != want {
+					t.Fatalf("%s\ngot  %v\nwant %s", fields, err, want)
+				}
+			}
+		}
+	}
+	if refused < 1000 {
+		t.Errorf("only %d were refused", refused)
+	}
+}
+
+// Two providers that have run together have two names, and reading stops within or just after the first.
+func TestAnErrorGivesTheFirstNameThatCanBeRead(t *testing.T) {
+	for text, want := range map[string]string{
+		`{"Name": "A", "Tariff": null, "Name": "B"}`: `provider "A": Tariff: this can't be null`,
+		`{"Name": "A", "name": ""}`:                  `provider "A": the field "name" is given twice`,
+		`{"Name": "A", "Name": 7}`:                   `provider "A": the field "Name" is given twice`,
+		`{"Fee": 1, "Name": 7, "Name": "B"}`:         `provider "B": unknown field "Fee"`,
+		`{"Fee": 1, "Name": 7}`:                      `unknown field "Fee"`,
+		`{"Fee": 1, "Name": null}`:                   `unknown field "Fee"`,
+		`["Name", "A"]`:                              `a remit.Provider has to be a JSON object`,
+	} {
+		if _, err := readLike(Provider{}, text); fmt.Sprint(err) != want {
+			t.Errorf("%s: got %v", text, err)
 		}
 	}
 }

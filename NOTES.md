@@ -28,7 +28,7 @@
 - The due date itself is in time. If the school needs the money the evening before, ask for the day before.
 - A provider's cut-off hour is the caller's business, since the library knows only dates. After the cut-off, the caller passes the next day as the day of sending, which moves every provider in that comparison.
 - A cost, a count of days or a calendar that is left out counts as none. So a provider with no schedule is instant and always open.
-- Every date is Gregorian. One that is supplied with a year outside 2000 to 2069 is refused, and never converted from Hijri or Bikram Sambat. A date that is left out in Go is in the year 0, and is refused as too early. If no such Gregorian day exists, as with 1448-02-30 or 2083-03-32, it's refused in the same words as soon as its text is read, so that error gives the date but not the provider.
+- Every date is Gregorian. One that is supplied with a year outside 2000 to 2069 is refused, and never converted from Hijri or Bikram Sambat. A date that is left out in Go is in the year 0, and is refused as too early. If no such Gregorian day exists, as with 1448-02-30 or 2083-03-32, it's refused in the same words as soon as its text is read, so such a holiday in JSON fails the reading of the whole list.
 - One provider with invalid terms fails the whole comparison. The error says which, so that the caller can leave it out and ask again.
 - Terms are trusted to be of a sensible size, and there is no limit on bands or holidays. One provider takes seconds if it has 100,000 bands, or 10,000 holidays and millions of processing days.
 - A caller that is waiting its turn has no time limit, and can't be canceled. If every call that's running is a slow one, the rest wait for one of them to end.
@@ -42,5 +42,6 @@
 - Working forward refuses transfers that together would leave the family with nothing. It sees only a tariff, so it takes any count from 1 to 10, even for a provider that is never split.
 - A due date before the day of sending is allowed, and every quote is then late.
 - Reading a provider or any part of one from JSON fails if it has an unknown field, or gives a field twice. It replaces all that the variable held before.
+- An error in reading a provider that has two names gives the first. One with no readable name, or in text that isn't well formed, names nobody.
 - In a provider's JSON, only a whole list, the payout limit and the name may be null, which means that there is none.
 - In Go, a Quote holds its list of transfers, so two can't be compared with `==`. Their Breakdowns, Timelines and single Transfers can.

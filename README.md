@@ -74,7 +74,7 @@ Don't go by `quote.Accepted`, which is the first transfer's day.
 
 If a provider takes only notes, give its tariff an `AmountStep`, in whole riyals from 1 to 1000: `AmountStep: 10` in Go, or `"AmountStep": 10` inside its `"Tariff"` in JSON. Left out or 0, it's 1, and any other number makes the provider invalid. With a step of 10, Himal Express's quote above is QAR 1400. Working forward rounds nothing, and refuses 1393 there with `remit.NotAMultiple`.
 
-`json.Unmarshal` reads providers in the form of hosts/go/providers.json. It refuses a field that is unknown or given twice, and a null for a cost, a count, a step or a day. A cost, a count of days or a calendar that is left out counts as none.
+`json.Unmarshal` reads providers in the form of hosts/go/providers.json. It refuses a field that is unknown or given twice, and a null for a cost, a count, a step or a day. A cost, a count of days or a calendar that is left out counts as none. Any error refuses the whole list, and gives that provider's name if it has one, as in `provider "Dhow Bank": Tariff: unknown field "Fee"`.
 
 ## How a quote is worked out
 - **Money.** The amount picks a fee band. Its flat fee and its percentage, rounded up to the dirham, come out of the amount. The rest is exchanged, and rounded down to the provider's payout step. The pickup fee and the trip come out of that payout.
@@ -107,7 +107,7 @@ For every valid request and list of providers:
 **Only tested:** all of the Go code.
 - Carrying values to and from the library. `Compare`, `WorkForward` and `WorkForwardSplit` are checked against a slow, plain version in Go, on 8,000 generated markets, half of which set `MaxTransfers`, and 400 generated tariffs. Half of each are drawn with steps. Other tests have long lists of holidays, bands and providers, and both ends of each range.
 - That each of 20,000 callers at once gets the answer or error that it would get alone, that threads stay few, and that calls run side by side.
-- Reading and writing numbers, dates and JSON, taking a step of 0 for 1, naming the provider whose terms are invalid, and explaining why a date is refused.
+- Reading and writing numbers, dates and JSON, taking a step of 0 for 1, naming the provider whose terms are invalid or can't be read, and explaining why a date is refused.
 - What the small caller reads and prints, including whether it calls a quote in time, and whether it warns of a later day's rate.
 - That memory stays level. The process may grow by at most 4 MB over 100,000 calls of each kind, valid or not. This test runs only on Linux.
 

@@ -13,11 +13,37 @@ import (
 // Go's decoder skips a field that it doesn't know, and keeps only the last of one that is given twice.
 // A cost or a holiday that is lost that way would leave the family short or late, so these refuse both.
 
-func (p *Provider) UnmarshalJSON(text []byte) error { return readFields(text, p) }
 func (t *Tariff) UnmarshalJSON(text []byte) error   { return readFields(text, t) }
 func (b *FeeBand) UnmarshalJSON(text []byte) error  { return readFields(text, b) }
 func (s *Schedule) UnmarshalJSON(text []byte) error { return readFields(text, s) }
 func (c *Calendar) UnmarshalJSON(text []byte) error { return readFields(text, c) }
+
+// UnmarshalJSON gives the provider's name in any error, if it has one that can be read.
+func (p *Provider) UnmarshalJSON(text []byte) error {
+	err := readFields(text, p)
+	if err == nil {
+		return nil
+	}
+
+	// The name may come after the mistake, so look for it with Go's decoder, which skips other fields.
+	var named struct{ Name firstName }
+	if json.Unmarshal(text, &named) != nil || named.Name == "" {
+		return err
+	}
+	return fmt.Errorf("provider %q: %w", named.Name, err)
+}
+
+// A firstName keeps the first name that can be read. If two providers have run together, an error in
+// reading is never in the second one's terms.
+type firstName string
+
+func (n *firstName) UnmarshalJSON(text []byte) error {
+	var name string
+	if *n == "" && json.Unmarshal(text, &name) == nil {
+		*n = firstName(name)
+	}
+	return nil
+}
 
 // readFields replaces a struct with a JSON object. As is usual in Go, a name may be in any case of letters.
 func readFields[Struct any](text []byte, into *Struct) error {

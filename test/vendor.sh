@@ -23,13 +23,23 @@ require remit v0.0.0
 replace remit => ../source
 END
 
-# The service's main is README.md's first example.
+# The service's two programs are README.md's first example and the small caller.
 {
   echo 'package main; import ("fmt"; "log"; "time"; "remit/remit"); func main() {'
   sed -n '/^```go$/,/^```$/{/^```$/q;/^```go$/!p;}' "$project/README.md"
   echo '}'
 } >main.go
-
+mkdir quotes
+cp "$project/hosts/go/cmd/quotes/main.go" quotes
 go mod vendor
+
+# Whatever Stet builds has to be carried over, and nothing may reach back for the original.
+diff -r ../source/remit/lib vendor/remit/remit/lib
+rm -r ../source
+
 go build -buildvcs=false -o example .
 test "$(./example)" = 'Himal Express 1393 50021.40 2027-01-10'
+
+go build -buildvcs=false -o small-caller ./quotes
+./small-caller "$project/hosts/go/providers.json" 185000 2027-01-07 2027-01-10 2 >out
+diff "$project/hosts/go/cmd/quotes/testdata/split.txt" out

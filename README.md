@@ -27,7 +27,7 @@ A fifth argument is the most transfers that the worker will make. With `185000 2
 ```
 
 ## Call it from Go
-After building it as above, add `require remit v0.0.0` and `replace remit => PATH/TO/hosts/go` to your go.mod, and import `remit/remit`.
+After building it as above, add `require remit v0.0.0` and `replace remit => PATH/TO/hosts/go` to your go.mod, and import `remit/remit`. If you vendor your dependencies, run `go mod vendor` after each build of the library. The copy has all that your service needs, including vendor/remit/remit/lib/libremit.a, which is built for one kind of machine.
 
 ```go
 need, _ := remit.ParseRupees("50000")
@@ -109,6 +109,7 @@ For every valid request and list of providers:
 - That each of 20,000 callers at once gets the answer or error that it would get alone, that threads stay few, and that calls run side by side.
 - Reading and writing numbers, dates and JSON, taking a step of 0 for 1, naming the provider whose terms are invalid or can't be read, and explaining why a date is refused.
 - What the small caller reads and prints, including whether it calls a quote in time, and whether it warns of a later day's rate.
+- That a service builds from a vendored copy alone, and gives the same answers.
 - That memory stays level. The process may grow by at most 4 MB over 100,000 calls of each kind, valid or not. This test runs only on Linux.
 
 ## Where things are
@@ -123,4 +124,5 @@ For every valid request and list of providers:
 | hosts/go/memory/ | The test that memory stays level |
 | hosts/go/burst/ | The tests of thousands of callers at once |
 | test/hosts.sh | Builds the library and runs the Go tests and the small caller |
+| test/vendor.sh | Builds the first example above in a service that vendors the library |
 | NOTES.md | The rules that must always hold, and others that aren't given here |

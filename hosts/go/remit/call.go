@@ -10,16 +10,17 @@ package remit
 import "C"
 
 import (
-	_ "embed"
+	"embed"
 	"errors"
 	"runtime"
 	"unsafe"
 )
 
-// Go's cache doesn't look at an archive in LDFLAGS. This makes it notice each new build.
+// Go overlooks the files in lib unless they are embedded. This makes its cache notice each new build,
+// and `go mod vendor` copy them. The linker leaves the unused copy out of the program.
 //
-//go:embed lib/libremit.a
-var _ string
+//go:embed lib
+var _ embed.FS
 
 // A call holds what one call of the library needs. Its results last until end.
 type call struct {

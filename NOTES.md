@@ -1,7 +1,7 @@
 # Notes
 
 ## Open questions
-- Is it right to go past the next multiple of the step, or give no quote, where that multiple won't do? The ticket for `AmountStep` says to work out the amount as before and round it up. That can cross a jump in the fee and leave the family short (rule 1), or land in a gap, over the maximum or over the payout limit (rule 4). So the amount is the smallest multiple that the provider accepts and that delivers the need, which is the ticket's amount whenever that one does. With a step of 15, NPR 35,720 through Corniche is QAR 1020, since 1000 rounds up to 1005, which delivers only 35,450. With a step of 50, NPR 99,500 has no quote there in one transfer, since the next multiple is 2800, whose payout is over the limit.
+None.
 
 ## Rules that must always hold
 1. The family is never left short: after every fee, the rounding and the trip, a quote leaves at least the rupees that were asked for, whether or not it's split.
@@ -35,6 +35,7 @@
 - One transfer's amount is from 1 to 10,000,000 riyals, a rate is above 0 and at most 1,000, and a sum of rupees that is supplied is at most 10,000,000,000, even a need that may be split. These keep the arithmetic within 64 bits. A flat fee is at most 10,000,000 riyals too, and a count of days is from 0 to 2^56. The need and a payout limit have to be above 0, and a percentage fee under 100.
 - A rate has at most 6 decimal places, and money and percentages have 2. Text with more is refused, and never rounded.
 - Fee bands may be in any order and may leave gaps. An amount in a gap can't be sent.
+- The amount is the smallest multiple of the step that the provider accepts and that delivers the need. With none, there is no quote. So with a step of 15, NPR 35,720 through Corniche is QAR 1020, since 1005 delivers only 35,450. With a step of 50, NPR 99,500 has no quote there in one transfer, since 2800 would pay out more than the limit.
 - A provider's step counts as one of its limits. If no multiple of it will do, the reason is "no amount within its limits delivers enough". Its bands, minimum and maximum needn't be multiples, and it's valid even if no multiple lies between them.
 - Working forward rounds nothing, and refuses an amount that isn't a multiple of the step. That reason comes after the minimum and the maximum, and before the others. In a split it's each transfer that has to be a multiple, and not their total.
 - A minimum amount, a step, or a threshold where the fee drops, can make a quote deliver well over the need. The quote shows the surplus.

@@ -1,22 +1,16 @@
 # Notes
 
-## Open questions
-None.
-
 ## Rules that must always hold
 1. The family is never left short: after every fee, the rounding and the trip, a quote leaves at least the rupees that were asked for, whether or not it's split.
-2. I never pay a riyal more than I have to: no allowed equal split through that provider, or single transfer, would rank above my quote. Only multiples of its step are allowed. So a smaller total that I could pay there is passed over only if it would be more days late.
+2. I never pay a riyal more than I have to: no single transfer or equal split that the provider and I both allow would rank above my quote. So a smaller total that I could pay there is passed over only if it would be more days late.
 3. If I make the quoted transfers, each payout and each sum is exactly the one shown, and the deductions shown account for all of my money.
-4. I'm never quoted a transfer that the provider's limits would refuse, more transfers than I allowed, or more in a day than the provider accepts.
+4. I'm never quoted a transfer that the provider's limits would refuse or that isn't a multiple of its step, more transfers than I allowed, or more in a day than the provider accepts. A provider with no step has a step of 1.
 5. An option that arrives late never ranks above one that arrives in time.
-6. The arrival date never counts on a day when the provider or the pickup point is closed.
+6. Each of a quote's dates is the first that is possible. It never counts on a day when the provider or the pickup point is closed, or has the family collect before they could have got there.
 7. No provider goes missing: each one gets a quote, or a true reason why it has none.
-8. A quote never has the family collect before they could have got there, and each of its dates is the first that is possible.
-9. No quote is ever worked out from a supplied date before 2000, or in 2070 or later.
-10. However many calls I make, valid or not, memory stays level.
-11. Every transfer that I'm quoted is a multiple of that provider's step.
-12. A provider with no step has the same figures, dates and reasons as one with a step of 1, which takes any whole amount.
-13. However many callers ask at once, my service stays up, its threads don't grow with their number, and each gets the answer or error that it would get alone.
+8. No quote is ever worked out from a supplied date before 2000, or in 2070 or later.
+9. However many calls I make, valid or not, memory stays level.
+10. However many callers ask at once, my service stays up, its threads don't grow with their number, and each gets the answer or error that it would get alone.
 
 ## Other rules
 - Fees are inside the amount. The amount is every riyal that the worker hands over for one transfer, and it picks the fee band and meets the limits. A provider that adds a flat fee on top has to have its bands and limits restated as totals. Where its fee drops, two bands then overlap, and have to be listed as two providers. A percentage on top can't be stated exactly: 1% on top of 10,000 riyals is quoted as 10,102, and not 10,100.
@@ -35,14 +29,11 @@ None.
 - One transfer's amount is from 1 to 10,000,000 riyals, a rate is above 0 and at most 1,000, and a sum of rupees that is supplied is at most 10,000,000,000, even a need that may be split. These keep the arithmetic within 64 bits. A flat fee is at most 10,000,000 riyals too, and a count of days is from 0 to 2^56. The need and a payout limit have to be above 0, and a percentage fee under 100.
 - A rate has at most 6 decimal places, and money and percentages have 2. Text with more is refused, and never rounded.
 - Fee bands may be in any order and may leave gaps. An amount in a gap can't be sent.
-- The amount is the smallest multiple of the step that the provider accepts and that delivers the need. With none, there is no quote. So with a step of 15, NPR 35,720 through Corniche is QAR 1020, since 1005 delivers only 35,450. With a step of 50, NPR 99,500 has no quote there in one transfer, since 2800 would pay out more than the limit.
-- A provider's step counts as one of its limits. If no multiple of it will do, the reason is "no amount within its limits delivers enough". Its bands, minimum and maximum needn't be multiples, and it's valid even if no multiple lies between them.
-- Working forward rounds nothing, and refuses an amount that isn't a multiple of the step. That reason comes after the minimum and the maximum, and before the others. In a split it's each transfer that has to be a multiple, and not their total.
+- A provider's step counts as one of its limits. If no multiple of it will do, the reason is "no amount within its limits delivers enough". Its bands, minimum and maximum needn't be multiples, and it's valid even if no multiple lies between them. In working forward, each transfer has to be a multiple, and not their total, and that refusal comes after the minimum and the maximum and before the others.
 - A minimum amount, a step, or a threshold where the fee drops, can make a quote deliver well over the need. The quote shows the surplus.
 - A payout limit applies to the cash paid out for each transfer, before the pickup fee and the trip, so the family may collect more than that in one visit. A need at or just under the limit can't go in one transfer if the next amount that the provider takes would pay out more than the limit.
 - Working forward refuses transfers that together would leave the family with nothing. It sees only a tariff, so it takes any count from 1 to 10, even for a provider that is never split.
 - A due date before the day of sending is allowed, and every quote is then late.
-- Reading a provider or any part of one from JSON fails if it has an unknown field, or gives a field twice. It replaces all that the variable held before.
+- Any part of a provider can be read from JSON by itself, under the same rules, and reading replaces all that the variable held before. Only a whole list, the payout limit and the name may be null, which means that there is none.
 - An error in reading a provider that has two names gives the first. One with no readable name, or in text that isn't well formed, names nobody.
-- In a provider's JSON, only a whole list, the payout limit and the name may be null, which means that there is none.
 - In Go, a Quote holds its list of transfers, so two can't be compared with `==`. Their Breakdowns, Timelines and single Transfers can.

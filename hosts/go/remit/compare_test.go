@@ -1,9 +1,7 @@
 package remit
 
 import (
-	"errors"
 	"reflect"
-	"strings"
 	"sync"
 	"testing"
 	"time"
@@ -78,9 +76,7 @@ func TestAnInvalidProviderIsNamed(t *testing.T) {
 	} {
 		all := providers()
 		spoil(&all[2])
-		_, err := Compare(schoolFees(), all)
-		var invalid *InvalidProvider
-		if !errors.As(err, &invalid) || invalid.Provider != 2 || !strings.Contains(err.Error(), want) {
+		if _, err := Compare(schoolFees(), all); !blamesProvider(err, all, 2) || !mentions(err, want) {
 			t.Errorf("%s: got %v", want, err)
 		}
 	}
@@ -92,7 +88,7 @@ func TestAnInvalidRequestIsAnError(t *testing.T) {
 		{Need: rupees("10000000000.01"), Sent: january(8), Due: january(12)},
 		{Need: rupees("100"), Sent: january(8)},
 	} {
-		if _, err := Compare(request, providers()); err == nil || !strings.HasPrefix(err.Error(), "invalid request") {
+		if _, err := Compare(request, providers()); !blamesRequest(err) {
 			t.Errorf("%+v: got %v", request, err)
 		}
 	}

@@ -43,7 +43,7 @@ func TestACostOrAHolidayIsNotDroppedInReading(t *testing.T) {
 		`{"Schedule": {"PickupDays": {"Holidays": ["2027-01-07"], "Holidays": ["2027-10-10"]}}}`: `"Holidays" is given twice`,
 	} {
 		var provider Provider
-		if err := json.Unmarshal([]byte(text), &provider); err == nil || !strings.Contains(err.Error(), want) {
+		if err := json.Unmarshal([]byte(text), &provider); !mentions(err, want) {
 			t.Errorf("%s: got %v", text, err)
 		}
 	}
@@ -181,7 +181,7 @@ func TestANullIsNotReadAsSundayOrAsNoDays(t *testing.T) {
 		`{"Schedule": null}`,
 	} {
 		var provider Provider
-		if err := json.Unmarshal([]byte(text), &provider); err == nil || !strings.Contains(err.Error(), "null") {
+		if err := json.Unmarshal([]byte(text), &provider); !mentions(err, "null") {
 			t.Errorf("%s: got %+v, %v", text, provider.Schedule, err)
 		}
 	}

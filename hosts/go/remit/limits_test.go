@@ -34,11 +34,10 @@ func TestEachRangeHasItsOwnEndsAndNoMore(t *testing.T) {
 		{"TransfersPerDay", 0, 100, func(p *Provider, n int64) { p.Schedule.TransfersPerDay = int(n) }},
 	} {
 		for n, isValid := range map[int64]bool{c.low - 1: false, c.low: true, c.high: true, c.high + 1: false} {
-			provider := Provider{Tariff: unlimited()}
-			c.set(&provider, n)
-			_, err := Compare(schoolFees(), []Provider{provider})
-			var invalid *InvalidProvider
-			if isValid && err != nil || !isValid && !errors.As(err, &invalid) {
+			alone := []Provider{{Tariff: unlimited()}}
+			c.set(&alone[0], n)
+			_, err := Compare(schoolFees(), alone)
+			if isValid && err != nil || !isValid && !blamesProvider(err, alone, 0) {
 				t.Errorf("%s of %d: got %v", c.name, n, err)
 			}
 		}
@@ -130,9 +129,8 @@ func TestADateIsRefusedForItsYearJustOutside2000To2069WhereverItIs(t *testing.T)
 		if !isExplained(err) || (err == nil) != (exists && !isTooEarly && !isTooLate) {
 			t.Fatalf("seed %d: got %v for %v", seed, err, date)
 		}
-		var invalid *InvalidProvider
 		owner, isHoliday := owners[date]
-		if err != nil && (errors.As(err, &invalid) != isHoliday || isHoliday && invalid.Provider != owner) {
+		if err != nil && (isHoliday && !blamesProvider(err, all, owner) || !isHoliday && !blamesRequest(err)) {
 			t.Fatalf("seed %d: %v was blamed on the wrong part: %v", seed, date, err)
 		}
 		if _, err := ParseDate(date.String()); err != nil && !isExplained(err) {
@@ -146,9 +144,7 @@ func TestAnInvalidProviderIsFoundAnywhereAndCanBeLeftOut(t *testing.T) {
 		for _, weekend := range [][]time.Weekday{{-1, time.Friday}, {6, 5, 4, 3, 2, 1, 0}} {
 			all := providers()
 			all[at].Schedule.BusinessDays.Weekend = weekend
-			_, err := Compare(schoolFees(), all)
-			var invalid *InvalidProvider
-			if !errors.As(err, &invalid) || invalid.Provider != at || invalid.Name != all[at].Name {
+			if _, err := Compare(schoolFees(), all); !blamesProvider(err, all, at) {
 				t.Fatalf("%v in provider %d: got %v", weekend, at, err)
 			}
 			rest := must(Compare(schoolFees(), append(all[:at], all[at+1:]...)))

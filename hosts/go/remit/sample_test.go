@@ -2,7 +2,6 @@ package remit
 
 import (
 	"encoding/json"
-	"errors"
 	"os"
 	"reflect"
 	"slices"
@@ -64,7 +63,7 @@ func TestARequestInBikramSambatIsRefused(t *testing.T) {
 		request.Sent, request.Due = c.sent, c.due
 		for _, listed := range [][]Provider{all, nil} {
 			got, err := Compare(request, listed)
-			if !explainsTheCalendar(err) || !strings.HasPrefix(err.Error(), "invalid request") || got.Quotes != nil {
+			if !explainsTheCalendar(err) || !blamesRequest(err) || got.Quotes != nil {
 				t.Errorf("%v with %d providers: got %d quotes, and %v", c, len(listed), len(got.Quotes), err)
 			}
 		}
@@ -77,9 +76,7 @@ func TestAHolidayInBikramSambatMakesItsProviderInvalid(t *testing.T) {
 	for _, calendar := range []*Calendar{&schedule.PickupDays, &schedule.BusinessDays} {
 		calendar.Holidays = []Date{{2083, 9, 26}}
 		_, err := Compare(request, all)
-		var invalid *InvalidProvider
-		if !explainsTheCalendar(err) || !errors.As(err, &invalid) || invalid.Provider != himal ||
-			!strings.Contains(err.Error(), "Himal Express") {
+		if !explainsTheCalendar(err) || !blamesProvider(err, all, himal) {
 			t.Errorf("got %v", err)
 		}
 
@@ -106,7 +103,7 @@ func TestARequestBefore2000IsRefused(t *testing.T) {
 		request.Sent, request.Due = c.sent, c.due
 		for _, listed := range [][]Provider{all, nil} {
 			got, err := Compare(request, listed)
-			if !explainsHijri(err) || !strings.HasPrefix(err.Error(), "invalid request") || got.Quotes != nil {
+			if !explainsHijri(err) || !blamesRequest(err) || got.Quotes != nil {
 				t.Errorf("%v with %d providers: got %d quotes, and %v", c, len(listed), len(got.Quotes), err)
 			}
 		}
@@ -144,9 +141,7 @@ func TestAHolidayBefore2000MakesItsProviderInvalid(t *testing.T) {
 		for _, holiday := range []string{"0027-01-10", "1999-12-31"} {
 			calendar.Holidays = []Date{must(ParseDate(holiday))}
 			got, err := Compare(request, all)
-			var invalid *InvalidProvider
-			if !explainsHijri(err) || !errors.As(err, &invalid) || invalid.Provider != himal ||
-				!strings.Contains(err.Error(), "Himal Express") || got.Quotes != nil {
+			if !explainsHijri(err) || !blamesProvider(err, all, himal) || got.Quotes != nil {
 				t.Errorf("%s: got %d quotes, and %v", holiday, len(got.Quotes), err)
 			}
 		}

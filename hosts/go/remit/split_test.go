@@ -52,10 +52,7 @@ func TestADailyCountOutOfRangeMakesItsProviderInvalid(t *testing.T) {
 	for _, perDay := range []int{-1, 101, 1 << 32} {
 		request, all := sample(t)
 		all[himal].Schedule.TransfersPerDay = perDay
-		_, err := Compare(request, all)
-		var invalid *InvalidProvider
-		if !errors.As(err, &invalid) || invalid.Provider != himal ||
-			!strings.Contains(err.Error(), "Himal Express") || !strings.Contains(err.Error(), "TransfersPerDay") {
+		if _, err := Compare(request, all); !blamesProvider(err, all, himal) || !mentions(err, "TransfersPerDay") {
 			t.Errorf("%d: got %v", perDay, err)
 		}
 	}
@@ -65,7 +62,7 @@ func TestMaxTransfersOutOfRangeIsAnInvalidRequest(t *testing.T) {
 	request, all := sample(t)
 	for _, request.MaxTransfers = range []int{-1, 11, 1<<32 + 2} {
 		for _, listed := range [][]Provider{all, nil} {
-			if _, err := Compare(request, listed); err == nil || !strings.HasPrefix(err.Error(), "invalid request") {
+			if _, err := Compare(request, listed); !blamesRequest(err) {
 				t.Errorf("%d with %d providers: got %v", request.MaxTransfers, len(listed), err)
 			}
 		}

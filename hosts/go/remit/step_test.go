@@ -4,7 +4,6 @@ import (
 	"encoding/json"
 	"errors"
 	"reflect"
-	"strings"
 	"testing"
 )
 
@@ -101,10 +100,7 @@ func TestAStepOutOfRangeMakesItsProviderInvalid(t *testing.T) {
 
 	for _, step := range []int64{-1, 1001, 1<<32 + 10} {
 		all[himal].Tariff.AmountStep = step
-		_, err := Compare(request, all)
-		var invalid *InvalidProvider
-		if !errors.As(err, &invalid) || invalid.Provider != himal ||
-			!strings.Contains(err.Error(), "Himal Express") || !strings.Contains(err.Error(), "AmountStep") {
+		if _, err := Compare(request, all); !blamesProvider(err, all, himal) || !mentions(err, "AmountStep") {
 			t.Errorf("%d: got %v", step, err)
 		}
 		var refusal Refusal
@@ -118,7 +114,7 @@ func TestAStepIsReadOnlyAsAWholeNumber(t *testing.T) {
 	for _, step := range []string{`null`, `2.5`, `"10"`, `10, "AmountStep": 1`} {
 		var provider Provider
 		err := json.Unmarshal([]byte(`{"Tariff": {"AmountStep": `+step+`}}`), &provider)
-		if err == nil || !strings.Contains(err.Error(), "AmountStep") {
+		if !mentions(err, "AmountStep") {
 			t.Errorf("%s: got %+v, %v", step, provider.Tariff, err)
 		}
 	}

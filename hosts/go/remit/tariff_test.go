@@ -68,7 +68,7 @@ func TestAnInvalidTariffIsAnError(t *testing.T) {
 	} {
 		tariff := stepped()
 		spoil(&tariff)
-		if _, err := WorkForward(tariff, 1401); err == nil || !strings.Contains(err.Error(), want) {
+		if _, err := WorkForward(tariff, 1401); !mentions(err, want) {
 			t.Errorf("%s: got %v", want, err)
 		}
 	}

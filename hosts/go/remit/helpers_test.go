@@ -4,7 +4,9 @@ import (
 	"errors"
 	"fmt"
 	"slices"
+	"strconv"
 	"strings"
+	"testing"
 )
 
 // This file has the helpers that several files of tests share.
@@ -26,4 +28,41 @@ func blamesProvider(err error, providers []Provider, position int) bool {
 func blamesRequest(err error) bool {
 	var invalid *InvalidProvider
 	return err != nil && !errors.As(err, &invalid) && strings.HasPrefix(err.Error(), "invalid request: ")
+}
+
+// expectQuotes compares a line for each quote, and then for each provider that has none.
+func expectQuotes(t *testing.T, request Request, providers []Provider, want ...string) {
+	t.Helper()
+	name := func(position int) string { return strings.Fields(providers[position].Name)[0] }
+	comparison := must(Compare(request, providers))
+	var got []string
+	for _, q := range comparison.Quotes {
+		if q.Accepted != q.Transfers[0].Accepted || q.Ready != q.Transfers[len(q.Transfers)-1].Ready {
+			t.Errorf("a quote should be accepted with its first transfer, and ready with its last: got %+v", q)
+		}
+		var accepted, ready []string
+		for _, transfer := range q.Transfers {
+			accepted, ready = append(accepted, transfer.Accepted.brief()), append(ready, transfer.Ready.brief())
+		}
+		got = append(got, fmt.Sprintf("%s: %d of %d = %d, accepted %v, ready %v, collected %s, home %s with %v, %d late",
+			name(q.Provider), len(q.Transfers), q.Transfers[0].Amount, q.Amount,
+			accepted, ready, q.Collected.brief(), q.Arrives.brief(), q.Delivered, q.DaysLate))
+	}
+	for _, leftOut := range comparison.Unavailable {
+		got = append(got, fmt.Sprintf("%s: %s", name(leftOut.Provider), leftOut.Reason))
+	}
+	if !slices.Equal(got, want) {
+		t.Errorf("%+v: got\n%s", request, strings.Join(got, "\n"))
+	}
+}
+
+// beyondLimits is the line that expectQuotes has for a provider that can't deliver enough.
+func beyondLimits(name string) string { return name + ": " + string(BeyondLimits) }
+
+// brief gives just the day of a date in January 2027, and any other date in full.
+func (d Date) brief() string {
+	if d == january(d.Day) {
+		return strconv.Itoa(d.Day)
+	}
+	return d.String()
 }

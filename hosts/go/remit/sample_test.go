@@ -4,7 +4,6 @@ import (
 	"encoding/json"
 	"os"
 	"reflect"
-	"slices"
 	"strings"
 	"testing"
 )
@@ -25,26 +24,12 @@ func TestACheaperQuoteIsLateIfTheFamilyCannotGetThereAndBack(t *testing.T) {
 	request, all := sample(t)
 	all[corniche].Tariff.Rate = must(ParseRate("37.5"))
 	all[corniche].Schedule.TripDays = 2
-
-	type summary struct {
-		provider int
-		amount   int64
-		dates    Timeline
-		daysLate int
-	}
-	want := []summary{
-		{himal, 1393, Timeline{january(7), january(9), january(10), january(10)}, 0},
+	expectQuotes(t, request, all,
+		"Himal: 1 of 1393 = 1393, accepted [7], ready [9], collected 10, home 10 with 50000.00, 0 late",
 		// They get there on Saturday the 9th, when it's closed.
-		{corniche, 1369, Timeline{january(7), january(7), january(10), january(12)}, 2},
-		{dhow, 1369, Timeline{january(7), january(11), january(12), january(13)}, 3},
-	}
-	var got []summary
-	for _, q := range must(Compare(request, all)).Quotes {
-		got = append(got, summary{q.Provider, q.Amount, q.Timeline, q.DaysLate})
-	}
-	if !slices.Equal(got, want) {
-		t.Errorf("got %+v", got)
-	}
+		"Corniche: 1 of 1369 = 1369, accepted [7], ready [7], collected 10, home 12 with 50000.00, 2 late",
+		"Dhow: 1 of 1369 = 1369, accepted [7], ready [11], collected 12, home 13 with 50004.00, 3 late",
+		beyondLimits("Pocket"))
 }
 
 func explainsTheCalendar(err error) bool {
@@ -110,27 +95,14 @@ func TestARequestBefore2000IsRefused(t *testing.T) {
 	}
 }
 
-// An arrival is a quote's provider, the day that the money is home, and the days that it's late.
-type arrival struct {
-	provider int
-	day      Date
-	daysLate int
-}
-
-func arrivals(request Request, providers []Provider) (all []arrival) {
-	for _, q := range must(Compare(request, providers)).Quotes {
-		all = append(all, arrival{q.Provider, q.Arrives, q.DaysLate})
-	}
-	return all
-}
-
 func TestMoneyCanBeSentOnTheFirstDayOf2000(t *testing.T) {
 	request, all := sample(t)
 	request.Sent, request.Due = Date{2000, 1, 1}, Date{2000, 1, 4}
-	want := []arrival{{himal, Date{2000, 1, 3}, 0}, {corniche, Date{2000, 1, 2}, 0}, {dhow, Date{2000, 1, 5}, 1}}
-	if got := arrivals(request, all); !slices.Equal(got, want) {
-		t.Errorf("got %v", got)
-	}
+	expectQuotes(t, request, all,
+		"Himal: 1 of 1393 = 1393, accepted [2000-01-01], ready [2000-01-03], collected 2000-01-03, home 2000-01-03 with 50000.00, 0 late",
+		"Corniche: 1 of 1405 = 1405, accepted [2000-01-01], ready [2000-01-01], collected 2000-01-02, home 2000-01-02 with 50030.00, 0 late",
+		"Dhow: 1 of 1369 = 1369, accepted [2000-01-02], ready [2000-01-04], collected 2000-01-04, home 2000-01-05 with 50004.00, 1 late",
+		beyondLimits("Pocket"))
 }
 
 func TestAHolidayBefore2000MakesItsProviderInvalid(t *testing.T) {
@@ -153,7 +125,9 @@ func TestAHolidayBefore2000MakesItsProviderInvalid(t *testing.T) {
 	}
 
 	schedule.PickupDays.Holidays = []Date{january(10)}
-	if got := arrivals(request, all); got[1] != (arrival{himal, january(11), 1}) {
-		t.Errorf("with the holiday that was meant, got %v", got)
-	}
+	expectQuotes(t, request, all,
+		"Corniche: 1 of 1405 = 1405, accepted [7], ready [7], collected 7, home 7 with 50030.00, 0 late",
+		"Himal: 1 of 1393 = 1393, accepted [7], ready [9], collected 11, home 11 with 50000.00, 1 late",
+		"Dhow: 1 of 1369 = 1369, accepted [7], ready [11], collected 12, home 13 with 50004.00, 3 late",
+		beyondLimits("Pocket"))
 }

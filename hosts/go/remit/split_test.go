@@ -2,9 +2,6 @@ package remit
 
 import (
 	"errors"
-	"fmt"
-	"slices"
-	"strings"
 	"testing"
 )
 
@@ -69,34 +66,9 @@ func TestMaxTransfersOutOfRangeIsAnInvalidRequest(t *testing.T) {
 	}
 }
 
-// expectSplits compares a line for each quote, and then for each reason. Days are those of January.
-func expectSplits(t *testing.T, request Request, providers []Provider, want ...string) {
-	t.Helper()
-	name := func(position int) string { return strings.Fields(providers[position].Name)[0] }
-	comparison := must(Compare(request, providers))
-	var got []string
-	for _, q := range comparison.Quotes {
-		var accepted, ready []int
-		for _, transfer := range q.Transfers {
-			accepted, ready = append(accepted, transfer.Accepted.Day), append(ready, transfer.Ready.Day)
-		}
-		got = append(got, fmt.Sprintf("%s: %d of %d = %d, accepted %v, ready %v, collected %d, home %d with %v, %d late",
-			name(q.Provider), len(q.Transfers), q.Transfers[0].Amount, q.Amount,
-			accepted, ready, q.Collected.Day, q.Arrives.Day, q.Delivered, q.DaysLate))
-	}
-	for _, leftOut := range comparison.Unavailable {
-		got = append(got, fmt.Sprintf("%s: %s", name(leftOut.Provider), leftOut.Reason))
-	}
-	if !slices.Equal(got, want) {
-		t.Errorf("%+v: got\n%s", request, strings.Join(got, "\n"))
-	}
-}
-
 func atMost(transfers int, need string) Request {
 	return Request{Need: rupees(need), Sent: january(7), Due: january(10), MaxTransfers: transfers}
 }
-
-func beyondLimits(name string) string { return name + ": " + string(BeyondLimits) }
 
 // The sample's quotes for 185,000 rupees.
 const (
@@ -109,40 +81,40 @@ const (
 
 func TestTwoTransfersArriveInTimeWhereOneCannot(t *testing.T) {
 	_, all := sample(t)
-	expectSplits(t, atMost(2, "185000"), all, himalInTwo, cornicheInTwo, dhowInOne, beyondLimits("Pocket"))
+	expectQuotes(t, atMost(2, "185000"), all, himalInTwo, cornicheInTwo, dhowInOne, beyondLimits("Pocket"))
 	if got := must(Compare(atMost(2, "185000"), all)).Quotes[1].Breakdown; got != cornicheSums() {
 		t.Errorf("got %+v", got)
 	}
 	for _, most := range []int{0, 1} {
-		expectSplits(t, atMost(most, "185000"), all, dhowInOne, beyondLimits("Corniche"), beyondLimits("Himal"), beyondLimits("Pocket"))
+		expectQuotes(t, atMost(most, "185000"), all, dhowInOne, beyondLimits("Corniche"), beyondLimits("Himal"), beyondLimits("Pocket"))
 	}
 }
 
 func TestAWalletIsSplitOnlyAsFarAsTheWorkerAndTheProviderAllow(t *testing.T) {
 	_, all := sample(t)
-	expectSplits(t, atMost(10, "185000"), all, pocketInEight, himalInTwo, cornicheInTwo, dhowInOne)
+	expectQuotes(t, atMost(10, "185000"), all, pocketInEight, himalInTwo, cornicheInTwo, dhowInOne)
 	if ten := must(WorkForwardSplit(all[pocket].Tariff, 508, 10)); ten.Amount != 5080 || ten.Delivered != rupees("185074.50") {
 		t.Errorf("ten transfers should have cost the same as eight: got %+v", ten)
 	}
-	expectSplits(t, atMost(7, "185000"), all, himalInTwo, cornicheInTwo, dhowInOne, beyondLimits("Pocket"))
+	expectQuotes(t, atMost(7, "185000"), all, himalInTwo, cornicheInTwo, dhowInOne, beyondLimits("Pocket"))
 	all[pocket].Schedule.TransfersPerDay = 0
-	expectSplits(t, atMost(10, "185000"), all, himalInTwo, cornicheInTwo, dhowInOne, beyondLimits("Pocket"))
+	expectQuotes(t, atMost(10, "185000"), all, himalInTwo, cornicheInTwo, dhowInOne, beyondLimits("Pocket"))
 }
 
 func TestACheaperSplitIsQuotedUnlessItWouldBeLate(t *testing.T) {
 	_, all := sample(t)
 	alone, request := []Provider{all[corniche]}, atMost(2, "70000")
 	alone[0].Schedule.TransfersPerDay = 1
-	expectSplits(t, request, alone, "Corniche: 2 of 976 = 1952, accepted [7 9], ready [7 9], collected 10, home 10 with 70050.00, 0 late")
+	expectQuotes(t, request, alone, "Corniche: 2 of 976 = 1952, accepted [7 9], ready [7 9], collected 10, home 10 with 70050.00, 0 late")
 	request.Due = january(9)
-	expectSplits(t, request, alone, "Corniche: 1 of 1953 = 1953, accepted [7], ready [7], collected 7, home 7 with 70000.00, 0 late")
+	expectQuotes(t, request, alone, "Corniche: 1 of 1953 = 1953, accepted [7], ready [7], collected 7, home 7 with 70000.00, 0 late")
 }
 
 func TestTheFamilyCollectsOnceTheLastTransferIsReady(t *testing.T) {
 	_, all := sample(t)
 	alone := []Provider{all[corniche]}
 	alone[0].Schedule.TransfersPerDay, alone[0].Schedule.TripDays = 1, 2
-	expectSplits(t, atMost(4, "350000"), alone,
+	expectQuotes(t, atMost(4, "350000"), alone,
 		"Corniche: 4 of 2426 = 9704, accepted [7 9 10 11], ready [7 9 10 11], collected 12, home 14 with 350010.00, 4 late")
 }
 
@@ -151,7 +123,7 @@ func TestAtTheSameTotalFewerTransfersBeatMoreRupees(t *testing.T) {
 		tariff := Tariff{Bands: []FeeBand{{From: 1, To: most}}, MinAmount: 1, MaxAmount: most, Rate: must(ParseRate(rate))}
 		return Provider{name, tariff, Schedule{TransfersPerDay: 2}}
 	}
-	expectSplits(t, atMost(2, "3600"), []Provider{free("First", 50, "36.1"), free("Second", 100, "36")},
+	expectQuotes(t, atMost(2, "3600"), []Provider{free("First", 50, "36.1"), free("Second", 100, "36")},
 		"Second: 1 of 100 = 100, accepted [7], ready [7], collected 7, home 7 with 3600.00, 0 late",
 		"First: 2 of 50 = 100, accepted [7 7], ready [7 7], collected 7, home 7 with 3610.00, 0 late")
 }

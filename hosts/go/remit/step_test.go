@@ -50,7 +50,7 @@ func TestAnAmountThatIsAMultipleAlreadyIsLeftAlone(t *testing.T) {
 func TestTheRankingGoesByTheRoundedTotals(t *testing.T) {
 	_, all := sample(t)
 	all[himal].Tariff.AmountStep = 10
-	expectSplits(t, atMost(2, "185000"), all, cornicheInTwo,
+	expectQuotes(t, atMost(2, "185000"), all, cornicheInTwo,
 		"Himal: 2 of 2570 = 5140, accepted [7 8], ready [9 10], collected 10, home 10 with 185400.00, 0 late",
 		dhowInOne, beyondLimits("Pocket"))
 }
@@ -58,17 +58,17 @@ func TestTheRankingGoesByTheRoundedTotals(t *testing.T) {
 func TestTheCountOfTransfersGoesByTheRoundedTotals(t *testing.T) {
 	_, all := sample(t)
 	alone := []Provider{all[pocket]}
-	expectSplits(t, atMost(4, "50000"), alone,
+	expectQuotes(t, atMost(4, "50000"), alone,
 		"Pocket: 3 of 458 = 1374, accepted [7 7 7], ready [7 7 7], collected 7, home 7 with 50057.55, 0 late")
 	alone[0].Tariff.AmountStep = 50
-	expectSplits(t, atMost(4, "50000"), alone,
+	expectQuotes(t, atMost(4, "50000"), alone,
 		"Pocket: 4 of 350 = 1400, accepted [7 7 7 8], ready [7 7 7 8], collected 8, home 8 with 51004.80, 0 late")
 }
 
 func TestTheMinimumIsRoundedUpToTheStep(t *testing.T) {
 	_, all := sample(t)
 	all[himal].Tariff.AmountStep = 50
-	expectSplits(t, atMost(1, "100"), []Provider{all[himal]},
+	expectQuotes(t, atMost(1, "100"), []Provider{all[himal]},
 		"Himal: 1 of 50 = 50, accepted [7], ready [9], collected 10, home 10 with 1200.00, 0 late")
 }
 
@@ -95,7 +95,7 @@ func TestOnlyAMultipleOfTheStepIsWorkedForward(t *testing.T) {
 func TestAStepOutOfRangeMakesItsProviderInvalid(t *testing.T) {
 	request, all := sample(t)
 	all[himal].Tariff.AmountStep = 1000
-	expectSplits(t, request, []Provider{all[himal]},
+	expectQuotes(t, request, []Provider{all[himal]},
 		"Himal: 1 of 2000 = 2000, accepted [7], ready [9], collected 10, home 10 with 72000.00, 0 late")
 
 	for _, step := range []int64{-1, 1001, 1<<32 + 10} {
@@ -124,7 +124,7 @@ func TestAStepIsReadOnlyAsAWholeNumber(t *testing.T) {
 func TestRoundingUpNeverLeavesTheFamilyShort(t *testing.T) {
 	_, all := sample(t)
 	all[corniche].Tariff.AmountStep = 15
-	expectSplits(t, atMost(1, "35720"), []Provider{all[corniche]},
+	expectQuotes(t, atMost(1, "35720"), []Provider{all[corniche]},
 		"Corniche: 1 of 1020 = 1020, accepted [7], ready [7], collected 7, home 7 with 35990.00, 0 late")
 }
 
@@ -133,13 +133,13 @@ func TestAnAmountThatRoundsPastALimitIsSplitOrNotQuoted(t *testing.T) {
 	_, all := sample(t)
 	all[corniche].Tariff.AmountStep = 50
 	alone := []Provider{all[corniche]}
-	expectSplits(t, atMost(1, "99500"), alone, beyondLimits("Corniche"))
-	expectSplits(t, atMost(2, "99500"), alone,
+	expectQuotes(t, atMost(1, "99500"), alone, beyondLimits("Corniche"))
+	expectQuotes(t, atMost(2, "99500"), alone,
 		"Corniche: 2 of 1400 = 2800, accepted [7 7], ready [7 7], collected 7, home 7 with 100050.00, 0 late")
 }
 
 func TestAProviderWithNoMultipleInItsLimitsIsValidButHasNoQuote(t *testing.T) {
 	_, all := sample(t)
 	all[pocket].Tariff.MaxAmount, all[pocket].Tariff.AmountStep = 49, 50
-	expectSplits(t, atMost(10, "100"), []Provider{all[pocket]}, beyondLimits("Pocket"))
+	expectQuotes(t, atMost(10, "100"), []Provider{all[pocket]}, beyondLimits("Pocket"))
 }

@@ -94,28 +94,6 @@ func TestAnInvalidRequestIsAnError(t *testing.T) {
 	}
 }
 
-func TestCallersDoNotDisturbEachOther(t *testing.T) {
-	shared := providers()
-	want := must(Compare(schoolFees(), shared))
-	_, wantErr := Compare(Request{}, shared)
-	var callers sync.WaitGroup
-	for range 16 {
-		callers.Add(1)
-		go func() {
-			defer callers.Done()
-			for range 200 {
-				if got, err := Compare(schoolFees(), shared); err != nil || !reflect.DeepEqual(got, want) {
-					t.Errorf("got %+v, %v", got, err)
-				}
-				if _, err := Compare(Request{}, shared); err == nil || err.Error() != wantErr.Error() {
-					t.Errorf("got %v", err)
-				}
-			}
-		}()
-	}
-	callers.Wait()
-}
-
 // Callers who all ask the same thing would get the right answer even if it were someone else's.
 func TestEachCallerGetsItsOwnAnswerAndItsOwnError(t *testing.T) {
 	spoilers := []func(*Provider){

@@ -122,7 +122,7 @@ func TestADateIsRefusedForItsYearJustOutside2000To2069WhereverItIs(t *testing.T)
 		*date = Date{year, time.Month(1 + r.IntN(12)), oneOf(r, 1, 1+r.IntN(28), 29+r.IntN(4))}
 		isTooEarly, isTooLate, exists := year < 2000, year >= 2070, date.plus(0) == *date
 		isExplained := func(err error) bool {
-			return explainsHijri(err) == isTooEarly && explainsTheCalendar(err) == isTooLate
+			return explainsHijri(err) == isTooEarly && explainsBikramSambat(err) == isTooLate
 		}
 
 		_, err := Compare(request, all)

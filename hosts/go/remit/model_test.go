@@ -266,45 +266,34 @@ func TestCompareAgreesWithAPlainVersion(t *testing.T) {
 	}
 }
 
-func TestWorkForwardAgreesWithAPlainVersion(t *testing.T) {
-	outcomes := map[error]int{}
-	for seed := range uint64(400) {
-		r := rand.New(rand.NewPCG(seed, 0))
-		tariff := randomTariff(r)
-		if seed >= 200 {
-			tariff.AmountStep = randomStep(r)
-		}
-		for amount := int64(1); amount <= tariff.MaxAmount+1; amount++ {
-			want, wantErr := plainForward(tariff, amount, 1)
-			if got, err := WorkForward(tariff, amount); got != want || err != wantErr {
-				t.Fatalf("seed %d: %d through %+v\ngot  %+v, %v\nwant %+v, %v", seed, amount, tariff, got, err, want, wantErr)
+func TestWorkingForwardAgreesWithAPlainVersion(t *testing.T) {
+	for _, c := range []struct {
+		name          string
+		mostTransfers int
+		forward       func(tariff Tariff, amount int64, count int) (Breakdown, error)
+	}{
+		{"WorkForward", 1, func(tariff Tariff, amount int64, _ int) (Breakdown, error) { return WorkForward(tariff, amount) }},
+		{"WorkForwardSplit", 10, WorkForwardSplit},
+	} {
+		outcomes := map[error]int{}
+		for seed := range uint64(400) {
+			r := rand.New(rand.NewPCG(seed, 0))
+			tariff := randomTariff(r)
+			if seed >= 200 {
+				tariff.AmountStep = randomStep(r)
 			}
-			outcomes[wantErr]++
-		}
-	}
-	if len(outcomes) != 7 {
-		t.Errorf("success or some refusal was never tried: %v", outcomes)
-	}
-}
-
-func TestWorkForwardSplitAgreesWithAPlainVersion(t *testing.T) {
-	outcomes := map[error]int{}
-	for seed := range uint64(400) {
-		r := rand.New(rand.NewPCG(seed, 0))
-		tariff := randomTariff(r)
-		if seed >= 200 {
-			tariff.AmountStep = randomStep(r)
-		}
-		for amount := int64(1); amount <= tariff.MaxAmount+1; amount++ {
-			count := 1 + r.IntN(10)
-			want, wantErr := plainForward(tariff, amount, count)
-			if got, err := WorkForwardSplit(tariff, amount, count); got != want || err != wantErr {
-				t.Fatalf("seed %d: %d of %d through %+v\ngot  %+v, %v\nwant %+v, %v", seed, count, amount, tariff, got, err, want, wantErr)
+			for amount := int64(1); amount <= tariff.MaxAmount+1; amount++ {
+				count := 1 + r.IntN(c.mostTransfers)
+				want, wantErr := plainForward(tariff, amount, count)
+				if got, err := c.forward(tariff, amount, count); got != want || err != wantErr {
+					t.Fatalf("%s, seed %d: %d of %d through %+v\ngot  %+v, %v\nwant %+v, %v",
+						c.name, seed, count, amount, tariff, got, err, want, wantErr)
+				}
+				outcomes[wantErr]++
 			}
-			outcomes[wantErr]++
 		}
-	}
-	if len(outcomes) != 7 {
-		t.Errorf("success or some refusal was never tried: %v", outcomes)
+		if len(outcomes) != 7 {
+			t.Errorf("%s: success or some refusal was never tried: %v", c.name, outcomes)
+		}
 	}
 }

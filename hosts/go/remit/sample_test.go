@@ -4,7 +4,6 @@ import (
 	"encoding/json"
 	"os"
 	"reflect"
-	"strings"
 	"testing"
 )
 
@@ -32,67 +31,68 @@ func TestACheaperQuoteIsLateIfTheFamilyCannotGetThereAndBack(t *testing.T) {
 		beyondLimits("Pocket"))
 }
 
-func explainsTheCalendar(err error) bool {
-	return err != nil && strings.Contains(err.Error(), "dates must be Gregorian and before 2070") &&
-		strings.Contains(err.Error(), "Bikram Sambat")
+func explainsHijri(err error) bool {
+	return mentions(err, "dates must be Gregorian and from 2000 on", "Hijri")
 }
 
-func TestARequestInBikramSambatIsRefused(t *testing.T) {
+func explainsBikramSambat(err error) bool {
+	return mentions(err, "dates must be Gregorian and before 2070", "Bikram Sambat")
+}
+
+func TestARequestInARefusedYearIsInvalid(t *testing.T) {
 	request, all := sample(t)
-	for _, c := range []struct{ sent, due Date }{
-		{january(7), Date{2083, 9, 26}},
-		{january(7), Date{2070, 1, 1}},
-		{Date{2083, 9, 23}, january(10)},
-		{Date{2083, 9, 23}, Date{2083, 9, 26}},
+	for _, c := range []struct {
+		sent, due   Date
+		isExplained func(error) bool
+	}{
+		{Date{1448, 7, 29}, january(10), explainsHijri},
+		{Date{1448, 2, 30}, january(10), explainsHijri},
+		{Date{1999, 12, 31}, january(10), explainsHijri},
+		{january(7), Date{1448, 8, 2}, explainsHijri},
+		{january(7), Date{2083, 9, 26}, explainsBikramSambat},
+		{january(7), Date{2070, 1, 1}, explainsBikramSambat},
+		{Date{2083, 9, 23}, january(10), explainsBikramSambat},
+		{Date{2083, 9, 23}, Date{2083, 9, 26}, explainsBikramSambat},
 	} {
 		request.Sent, request.Due = c.sent, c.due
 		for _, listed := range [][]Provider{all, nil} {
-			got, err := Compare(request, listed)
-			if !explainsTheCalendar(err) || !blamesRequest(err) || got.Quotes != nil {
-				t.Errorf("%v with %d providers: got %d quotes, and %v", c, len(listed), len(got.Quotes), err)
+			if got, err := Compare(request, listed); !c.isExplained(err) || !blamesRequest(err) || got.Quotes != nil {
+				t.Errorf("%+v with %d providers: got %d quotes, and %v", request, len(listed), len(got.Quotes), err)
 			}
 		}
 	}
 }
 
-func TestAHolidayInBikramSambatMakesItsProviderInvalid(t *testing.T) {
+func TestAHolidayInARefusedYearMakesItsProviderInvalid(t *testing.T) {
 	request, all := sample(t)
+	want := must(Compare(request, all))
 	schedule := &all[himal].Schedule
 	for _, calendar := range []*Calendar{&schedule.PickupDays, &schedule.BusinessDays} {
-		calendar.Holidays = []Date{{2083, 9, 26}}
-		_, err := Compare(request, all)
-		if !explainsTheCalendar(err) || !blamesProvider(err, all, himal) {
-			t.Errorf("got %v", err)
+		for holiday, isExplained := range map[string]func(error) bool{
+			"0027-01-10": explainsHijri,
+			"1999-12-31": explainsHijri,
+			"2083-09-26": explainsBikramSambat,
+		} {
+			calendar.Holidays = []Date{must(ParseDate(holiday))}
+			if got, err := Compare(request, all); !isExplained(err) || !blamesProvider(err, all, himal) || got.Quotes != nil {
+				t.Errorf("%s: got %d quotes, and %v", holiday, len(got.Quotes), err)
+			}
 		}
-
-		calendar.Holidays = []Date{{2069, 12, 31}}
-		if got, err := Compare(request, all); err != nil || len(got.Quotes) != 3 {
-			t.Errorf("got %+v, %v", got, err)
-		}
-	}
-}
-
-func explainsHijri(err error) bool {
-	return err != nil && strings.Contains(err.Error(), "dates must be Gregorian and from 2000 on") &&
-		strings.Contains(err.Error(), "Hijri")
-}
-
-func TestARequestBefore2000IsRefused(t *testing.T) {
-	request, all := sample(t)
-	for _, c := range []struct{ sent, due Date }{
-		{Date{1448, 7, 29}, january(10)},
-		{Date{1448, 2, 30}, january(10)},
-		{Date{1999, 12, 31}, january(10)},
-		{january(7), Date{1448, 8, 2}},
-	} {
-		request.Sent, request.Due = c.sent, c.due
-		for _, listed := range [][]Provider{all, nil} {
-			got, err := Compare(request, listed)
-			if !explainsHijri(err) || !blamesRequest(err) || got.Quotes != nil {
-				t.Errorf("%v with %d providers: got %d quotes, and %v", c, len(listed), len(got.Quotes), err)
+		for _, accepted := range []Date{{2000, 1, 1}, {2069, 12, 31}} {
+			calendar.Holidays = []Date{accepted}
+			if got, err := Compare(request, all); err != nil || !reflect.DeepEqual(got, want) {
+				t.Errorf("%v: got %+v, %v", accepted, got, err)
 			}
 		}
 	}
+
+	// This is the day that 0027-01-10 and 2083-09-26 were meant for, and it makes the quote late.
+	schedule.PickupDays.Holidays = []Date{january(10)}
+	expectQuotes(t, request, all,
+		"Corniche: 1 of 1405 = 1405, accepted [7], ready [7], collected 7, home 7 with 50030.00, 0 late",
+		"Himal: 1 of 1393 = 1393, accepted [7], ready [9], collected 11, home 11 with 50000.00, 1 late",
+		"Dhow: 1 of 1369 = 1369, accepted [7], ready [11], collected 12, home 13 with 50004.00, 3 late",
+		beyondLimits("Pocket"))
 }
 
 func TestMoneyCanBeSentOnTheFirstDayOf2000(t *testing.T) {
@@ -102,32 +102,5 @@ func TestMoneyCanBeSentOnTheFirstDayOf2000(t *testing.T) {
 		"Himal: 1 of 1393 = 1393, accepted [2000-01-01], ready [2000-01-03], collected 2000-01-03, home 2000-01-03 with 50000.00, 0 late",
 		"Corniche: 1 of 1405 = 1405, accepted [2000-01-01], ready [2000-01-01], collected 2000-01-02, home 2000-01-02 with 50030.00, 0 late",
 		"Dhow: 1 of 1369 = 1369, accepted [2000-01-02], ready [2000-01-04], collected 2000-01-04, home 2000-01-05 with 50004.00, 1 late",
-		beyondLimits("Pocket"))
-}
-
-func TestAHolidayBefore2000MakesItsProviderInvalid(t *testing.T) {
-	request, all := sample(t)
-	want := must(Compare(request, all))
-	schedule := &all[himal].Schedule
-	for _, calendar := range []*Calendar{&schedule.PickupDays, &schedule.BusinessDays} {
-		for _, holiday := range []string{"0027-01-10", "1999-12-31"} {
-			calendar.Holidays = []Date{must(ParseDate(holiday))}
-			got, err := Compare(request, all)
-			if !explainsHijri(err) || !blamesProvider(err, all, himal) || got.Quotes != nil {
-				t.Errorf("%s: got %d quotes, and %v", holiday, len(got.Quotes), err)
-			}
-		}
-
-		calendar.Holidays = []Date{{2000, 1, 1}}
-		if got, err := Compare(request, all); err != nil || !reflect.DeepEqual(got, want) {
-			t.Errorf("got %+v, %v", got, err)
-		}
-	}
-
-	schedule.PickupDays.Holidays = []Date{january(10)}
-	expectQuotes(t, request, all,
-		"Corniche: 1 of 1405 = 1405, accepted [7], ready [7], collected 7, home 7 with 50030.00, 0 late",
-		"Himal: 1 of 1393 = 1393, accepted [7], ready [9], collected 11, home 11 with 50000.00, 1 late",
-		"Dhow: 1 of 1369 = 1369, accepted [7], ready [11], collected 12, home 13 with 50004.00, 3 late",
 		beyondLimits("Pocket"))
 }

@@ -13,7 +13,7 @@ func TestACallerThatIsDelayedStillGetsItsOwnError(t *testing.T) {
 	const stopped = 1 // Any status but RETURNED.
 	var callers sync.WaitGroup
 	for i := range 16 {
-		tariff, amount := unlimited(), int64(0)
+		tariff, amount := unlimitedTariff(), int64(0)
 		if i%2 == 0 {
 			tariff.Rate, amount = Rate{}, 1000
 		}
@@ -44,7 +44,7 @@ func TestASlowCallOnEveryCoreDoesNotHoldUpAnother(t *testing.T) {
 	}
 	answered := make(chan error, 1)
 	go func() {
-		_, err := Compare(schoolFees(), providers())
+		_, err := Compare(fridayRequest(), mixedProviders())
 		answered <- err
 	}()
 	select {

@@ -7,48 +7,25 @@ import (
 	"time"
 )
 
-// 2027-01-08 is a Friday.
-func january(day int) Date { return Date{2027, time.January, day} }
-
-func schoolFees() Request { return Request{Need: rupees("49875"), Sent: january(8), Due: january(12)} }
-
-func providers() []Provider {
-	slow := Schedule{
-		BusinessDays:   Calendar{Weekend: []time.Weekday{time.Friday, time.Saturday}},
-		ProcessingDays: 2,
-		PickupDays:     Calendar{Holidays: []Date{january(12)}},
-		TripDays:       1,
-	}
-	small, dear := stepped(), stepped()
-	small.MaxAmount = 1000
-	dear.TripCost = rupees("2000")
-	return []Provider{
-		{"slow", stepped(), slow},
-		{"small", small, Schedule{}},
-		{"dear", dear, Schedule{}},
-		{"never", stepped(), Schedule{TripDays: 3_000_000}},
-	}
-}
-
 func TestEveryPartOfAComparisonComesBack(t *testing.T) {
 	want := Comparison{
 		Quotes: []Quote{{
 			Provider:  2,
-			Breakdown: must(WorkForward(providers()[2].Tariff, 1447)),
+			Breakdown: must(WorkForward(mixedProviders()[2].Tariff, 1447)),
 			Surplus:   rupees("35"),
 			Timeline:  Timeline{january(8), january(8), january(8), january(8)},
-			Transfers: []Transfer{transferOf(providers()[2].Tariff, 1447, january(8), january(8))},
+			Transfers: []Transfer{transferOf(mixedProviders()[2].Tariff, 1447, january(8), january(8))},
 		}, {
 			Provider:  0,
-			Breakdown: must(WorkForward(stepped(), 1401)),
+			Breakdown: must(WorkForward(tieredTariff(), 1401)),
 			Surplus:   rupees("5"),
 			Timeline:  Timeline{january(10), january(12), january(13), january(14)},
 			DaysLate:  2,
-			Transfers: []Transfer{transferOf(stepped(), 1401, january(10), january(12))},
+			Transfers: []Transfer{transferOf(tieredTariff(), 1401, january(10), january(12))},
 		}},
 		Unavailable: []Unavailable{{1, BeyondLimits}, {3, NeverArrives}},
 	}
-	if got := must(Compare(schoolFees(), providers())); !reflect.DeepEqual(got, want) {
+	if got := must(Compare(fridayRequest(), mixedProviders())); !reflect.DeepEqual(got, want) {
 		t.Errorf("got %+v", got)
 	}
 }
@@ -57,9 +34,9 @@ func TestEachWeekdayClosesItsOwnDay(t *testing.T) {
 	for day := 10; day <= 16; day++ {
 		closed := time.Date(2027, time.January, day, 0, 0, 0, 0, time.UTC).Weekday()
 		schedule := Schedule{PickupDays: Calendar{Weekend: []time.Weekday{closed}}}
-		request := schoolFees()
+		request := fridayRequest()
 		request.Sent = january(day)
-		quote := must(Compare(request, []Provider{{"", stepped(), schedule}})).Quotes[0]
+		quote := must(Compare(request, []Provider{{"", tieredTariff(), schedule}})).Quotes[0]
 		if quote.Arrives != january(day+1) {
 			t.Errorf("%v: got %v", closed, quote.Arrives)
 		}
@@ -74,9 +51,9 @@ func TestAnInvalidProviderIsNamed(t *testing.T) {
 		"Weekday":        func(p *Provider) { p.Schedule.PickupDays.Weekend = []time.Weekday{7} },
 		"valid Calendar": func(p *Provider) { p.Schedule.PickupDays.Weekend = []time.Weekday{0, 1, 2, 3, 4, 5, 6} },
 	} {
-		all := providers()
+		all := mixedProviders()
 		spoil(&all[2])
-		if _, err := Compare(schoolFees(), all); !blamesProvider(err, all, 2) || !mentions(err, want) {
+		if _, err := Compare(fridayRequest(), all); !blamesProvider(err, all, 2) || !mentions(err, want) {
 			t.Errorf("%s: got %v", want, err)
 		}
 	}
@@ -88,7 +65,7 @@ func TestAnInvalidRequestIsAnError(t *testing.T) {
 		{Need: rupees("10000000000.01"), Sent: january(8), Due: january(12)},
 		{Need: rupees("100"), Sent: january(8)},
 	} {
-		if _, err := Compare(request, providers()); !blamesRequest(err) {
+		if _, err := Compare(request, mixedProviders()); !blamesRequest(err) {
 			t.Errorf("%+v: got %v", request, err)
 		}
 	}
@@ -105,7 +82,7 @@ func TestEachCallerGetsItsOwnAnswerAndItsOwnError(t *testing.T) {
 	start := make(chan struct{})
 	var callers sync.WaitGroup
 	for i := range 16 {
-		request, valid, invalid := schoolFees(), providers()[:3], providers()
+		request, valid, invalid := fridayRequest(), mixedProviders()[:3], mixedProviders()
 		request.Need.units += int64(i) * 10_000
 		valid[0].Schedule.BusinessDays.Holidays = []Date{january(8 + i)}
 		request.MaxTransfers, valid[1].Schedule.TransfersPerDay = i%5, 1+i%2

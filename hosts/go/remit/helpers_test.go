@@ -7,9 +7,31 @@ import (
 	"strconv"
 	"strings"
 	"testing"
+	"time"
 )
 
-// This file has the helpers that several files of tests share.
+// This file has the helpers that several files of tests share. The requests and providers that they
+// share are in fixtures_test.go.
+
+func must[T any](value T, err error) T {
+	if err != nil {
+		panic(err)
+	}
+	return value
+}
+
+func riyals(text string) Riyals { return must(ParseRiyals(text)) }
+func rupees(text string) Rupees { return must(ParseRupees(text)) }
+
+// 2027-01-08 is a Friday.
+func january(day int) Date { return Date{2027, time.January, day} }
+
+func (d Date) midnight() time.Time { return time.Date(d.Year, d.Month, d.Day, 0, 0, 0, 0, time.UTC) }
+
+func (d Date) plus(days int) Date {
+	t := d.midnight().AddDate(0, 0, days)
+	return Date{t.Year(), t.Month(), t.Day()}
+}
 
 // mentions reports whether there is an error, and it has each of these phrases.
 func mentions(err error, phrases ...string) bool {
@@ -65,4 +87,11 @@ func (d Date) brief() string {
 		return strconv.Itoa(d.Day)
 	}
 	return d.String()
+}
+
+// transferOf is the transfer that a quote should list for this amount and these days.
+func transferOf(t Tariff, amount int64, accepted, ready Date) Transfer {
+	transfer := must(plainTransfer(t, amount))
+	transfer.Accepted, transfer.Ready = accepted, ready
+	return transfer
 }

@@ -20,7 +20,7 @@ func TestAQuoteIsWrittenAsJSONWithTheSameFigures(t *testing.T) {
 		`"Transfers":[{"Amount":1401,"FlatFee":20.00,"PercentFee":3.51,"Exchanged":1377.49,"Rate":36.542500,` +
 		`"Converted":50336.92,"Rounding":6.92,"Payout":50330.00,"PickupFee":100.00,` +
 		`"Accepted":"2027-01-10","Ready":"2027-01-12"}]}`
-	if got := must(json.Marshal(quoteFor(providers()[0].Schedule))); string(got) != want {
+	if got := must(json.Marshal(quoteFor(mixedProviders()[0].Schedule))); string(got) != want {
 		t.Errorf("got %s", got)
 	}
 }

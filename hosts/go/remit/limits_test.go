@@ -34,9 +34,9 @@ func TestEachRangeHasItsOwnEndsAndNoMore(t *testing.T) {
 		{"TransfersPerDay", 0, 100, func(p *Provider, n int64) { p.Schedule.TransfersPerDay = int(n) }},
 	} {
 		for n, isValid := range map[int64]bool{c.low - 1: false, c.low: true, c.high: true, c.high + 1: false} {
-			alone := []Provider{{Tariff: unlimited()}}
+			alone := []Provider{{Tariff: unlimitedTariff()}}
 			c.set(&alone[0], n)
-			_, err := Compare(schoolFees(), alone)
+			_, err := Compare(fridayRequest(), alone)
 			if isValid && err != nil || !isValid && !blamesProvider(err, alone, 0) {
 				t.Errorf("%s of %d: got %v", c.name, n, err)
 			}
@@ -44,19 +44,15 @@ func TestEachRangeHasItsOwnEndsAndNoMore(t *testing.T) {
 	}
 }
 
-func unlimited() Tariff {
-	return Tariff{Bands: []FeeBand{{From: 1, To: 10_000_000}}, MinAmount: 1, MaxAmount: 10_000_000, Rate: Rate{40_000_000}}
-}
-
 // Each sum of rupees here is too many paisa for 32 bits.
 func TestLargeCostsAreCarriedWhole(t *testing.T) {
-	tariff := unlimited()
+	tariff := unlimitedTariff()
 	tariff.Bands[0].Flat = riyals("4000000.01")
 	tariff.Rate, tariff.PayoutStep = must(ParseRate("999.999999")), rupees("700000000.07")
 	tariff.PickupFee, tariff.TripCost = rupees("50000000.03"), rupees("60000000.05")
 	limit := rupees("5600000000.56")
 	tariff.MaxPayout = &limit
-	request := schoolFees()
+	request := fridayRequest()
 	request.Need = rupees("5000000000")
 	want := must(plainForward(tariff, 9_600_001, 1))
 	quote := must(Compare(request, []Provider{{Tariff: tariff}})).Quotes[0]
@@ -73,7 +69,7 @@ func TestLargeCostsAreCarriedWhole(t *testing.T) {
 func TestAnAmountOutOfRangeIsAnErrorAndNotARefusal(t *testing.T) {
 	for _, amount := range []int64{-1, 0, 10_000_001, 1<<32 + 1000} {
 		var refusal Refusal
-		if _, err := WorkForward(unlimited(), amount); err == nil || errors.As(err, &refusal) {
+		if _, err := WorkForward(unlimitedTariff(), amount); err == nil || errors.As(err, &refusal) {
 			t.Errorf("%d: got %v", amount, err)
 		}
 	}
@@ -83,7 +79,7 @@ func TestAnAmountOutOfRangeIsAnErrorAndNotARefusal(t *testing.T) {
 func TestADateThatDoesNotExistIsAnErrorWhereverItIs(t *testing.T) {
 	for _, date := range []Date{{}, {2027, 2, 29}, {2100, 2, 29}, {2027, 4, 31}, {2027, 13, 1}, {2027, 1, 0}, {-1, 1, 1}, {10_000, 1, 1}} {
 		closed := Calendar{Holidays: []Date{january(1), january(2), date}}
-		sent, due := schoolFees(), schoolFees()
+		sent, due := fridayRequest(), fridayRequest()
 		sent.Sent, due.Due = date, date
 		for _, c := range []struct {
 			request  Request
@@ -92,10 +88,10 @@ func TestADateThatDoesNotExistIsAnErrorWhereverItIs(t *testing.T) {
 		}{
 			{sent, Schedule{}, "invalid request"},
 			{due, Schedule{}, "invalid request"},
-			{schoolFees(), Schedule{BusinessDays: closed}, "invalid provider"},
-			{schoolFees(), Schedule{PickupDays: closed}, "invalid provider"},
+			{fridayRequest(), Schedule{BusinessDays: closed}, "invalid provider"},
+			{fridayRequest(), Schedule{PickupDays: closed}, "invalid provider"},
 		} {
-			_, err := Compare(c.request, []Provider{{"", stepped(), c.schedule}})
+			_, err := Compare(c.request, []Provider{{"", tieredTariff(), c.schedule}})
 			if err == nil || !strings.HasPrefix(err.Error(), c.want) {
 				t.Errorf("%+v: got %v", c, err)
 			}
@@ -140,14 +136,14 @@ func TestADateIsRefusedForItsYearJustOutside2000To2069WhereverItIs(t *testing.T)
 }
 
 func TestAnInvalidProviderIsFoundAnywhereAndCanBeLeftOut(t *testing.T) {
-	for at := range providers() {
+	for at := range mixedProviders() {
 		for _, weekend := range [][]time.Weekday{{-1, time.Friday}, {6, 5, 4, 3, 2, 1, 0}} {
-			all := providers()
+			all := mixedProviders()
 			all[at].Schedule.BusinessDays.Weekend = weekend
-			if _, err := Compare(schoolFees(), all); !blamesProvider(err, all, at) {
+			if _, err := Compare(fridayRequest(), all); !blamesProvider(err, all, at) {
 				t.Fatalf("%v in provider %d: got %v", weekend, at, err)
 			}
-			rest := must(Compare(schoolFees(), append(all[:at], all[at+1:]...)))
+			rest := must(Compare(fridayRequest(), append(all[:at], all[at+1:]...)))
 			if len(rest.Quotes)+len(rest.Unavailable) != len(all)-1 {
 				t.Errorf("without provider %d: got %+v", at, rest)
 			}
@@ -156,7 +152,7 @@ func TestAnInvalidProviderIsFoundAnywhereAndCanBeLeftOut(t *testing.T) {
 }
 
 func TestEveryBandOfALongListCounts(t *testing.T) {
-	tariff := market(1, 300, 0)[0].Tariff
+	tariff := largeMarket(1, 300, 0)[0].Tariff
 	for _, band := range tariff.Bands {
 		if got, err := WorkForward(tariff, band.To); err != nil || got.FlatFee != band.Flat {
 			t.Errorf("%+v: got %+v, %v", band, got, err)

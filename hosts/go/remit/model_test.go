@@ -46,12 +46,6 @@ func plainTransfer(t Tariff, amount int64) (Transfer, error) {
 	}, nil
 }
 
-func transferOf(t Tariff, amount int64, accepted, ready Date) Transfer {
-	transfer := must(plainTransfer(t, amount))
-	transfer.Accepted, transfer.Ready = accepted, ready
-	return transfer
-}
-
 func plainForward(t Tariff, amount int64, count int) (Breakdown, error) {
 	one, err := plainTransfer(t, amount)
 	if err != nil {

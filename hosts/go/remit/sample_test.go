@@ -1,23 +1,9 @@
 package remit
 
 import (
-	"encoding/json"
-	"os"
 	"reflect"
 	"testing"
 )
-
-// The positions of the sample providers.
-const corniche, dhow, himal, pocket = 0, 1, 2, 3
-
-// sample returns the request and the providers that README.md tries. They are sent on a Thursday.
-func sample(t *testing.T) (Request, []Provider) {
-	var all []Provider
-	if err := json.Unmarshal(must(os.ReadFile("../providers.json")), &all); err != nil {
-		t.Fatal(err)
-	}
-	return Request{Need: rupees("50000"), Sent: january(7), Due: january(10)}, all
-}
 
 func TestACheaperQuoteIsLateIfTheFamilyCannotGetThereAndBack(t *testing.T) {
 	request, all := sample(t)

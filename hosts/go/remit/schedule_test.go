@@ -5,18 +5,6 @@ import (
 	"time"
 )
 
-func (d Date) midnight() time.Time { return time.Date(d.Year, d.Month, d.Day, 0, 0, 0, 0, time.UTC) }
-
-func (d Date) plus(days int) Date {
-	t := d.midnight().AddDate(0, 0, days)
-	return Date{t.Year(), t.Month(), t.Day()}
-}
-
-// quoteFor returns the one quote for the school fees, if they are sent on 8 January by this schedule.
-func quoteFor(schedule Schedule) Quote {
-	return must(Compare(schoolFees(), []Provider{{"", stepped(), schedule}})).Quotes[0]
-}
-
 func TestAHolidayOfTheProvidersOwnCanMakeAQuoteLate(t *testing.T) {
 	schedule := Schedule{ProcessingDays: 4}
 	if quote := quoteFor(schedule); quote.Arrives != january(12) || quote.DaysLate != 0 {

@@ -6,28 +6,9 @@ import (
 	"time"
 )
 
-// market makes providers whose fee changes every 100 riyals, and who close on every third day.
-func market(count, bands, holidays int) []Provider {
-	var calendar Calendar
-	for i := range holidays {
-		// A very long list repeats itself, since a day in 2070 would be refused.
-		calendar.Holidays = append(calendar.Holidays, january(1).plus(3*(i%5000)))
-	}
-	all := make([]Provider, count)
-	for i := range all {
-		tariff := Tariff{MinAmount: 1, MaxAmount: 10_000_000, Rate: Rate{int64(36_000_000 + i*7919%1_000_000)}}
-		for band := range int64(bands) {
-			fee := Riyals{band % 7 * 500}
-			tariff.Bands = append(tariff.Bands, FeeBand{From: band*100 + 1, To: band*100 + 100, Flat: fee})
-		}
-		all[i] = Provider{"", tariff, Schedule{calendar, int64(i % 10), calendar, 0, 1 + i%3}}
-	}
-	return all
-}
-
 func TestAMarketFarLargerThanARealOne(t *testing.T) {
-	request := schoolFees()
-	for _, all := range [][]Provider{market(20_000, 20, 50), market(3, 5_000, 100_000)} {
+	request := fridayRequest()
+	for _, all := range [][]Provider{largeMarket(20_000, 20, 50), largeMarket(3, 5_000, 100_000)} {
 		start := time.Now()
 		quotes := must(Compare(request, all)).Quotes
 		t.Logf("%d providers took %v", len(all), time.Since(start))
@@ -60,7 +41,7 @@ func TestTheLargestSumOverTheLongestTime(t *testing.T) {
 }
 
 func TestTheLargestSplitOverTheLongestTime(t *testing.T) {
-	tariff := unlimited()
+	tariff := unlimitedTariff()
 	tariff.Rate, tariff.PickupFee, tariff.TripCost = must(ParseRate("1000")), rupees("8000000000"), rupees("10000000000")
 	request := Request{Need: rupees("10000000000"), Sent: Date{2000, 1, 1}, Due: Date{2069, 12, 31}, MaxTransfers: 10}
 	comparison := must(Compare(request, []Provider{
@@ -76,7 +57,7 @@ func TestTheLargestSplitOverTheLongestTime(t *testing.T) {
 }
 
 func BenchmarkFiftyProvidersInUpToTenTransfers(b *testing.B) {
-	request, all := schoolFees(), market(50, 20, 50)
+	request, all := fridayRequest(), largeMarket(50, 20, 50)
 	request.MaxTransfers = 10
 	for b.Loop() {
 		must(Compare(request, all))
@@ -84,18 +65,18 @@ func BenchmarkFiftyProvidersInUpToTenTransfers(b *testing.B) {
 }
 
 func BenchmarkFiftyProviders(b *testing.B) {
-	request, all := schoolFees(), market(50, 20, 50)
+	request, all := fridayRequest(), largeMarket(50, 20, 50)
 	for b.Loop() {
 		must(Compare(request, all))
 	}
 }
 
 func TestEachProviderOfALargeMarketIsListedOnce(t *testing.T) {
-	all := market(1000, 20, 0)
+	all := largeMarket(1000, 20, 0)
 	for i := 0; i < len(all); i += 2 {
 		all[i].Tariff.MaxAmount = 100
 	}
-	if got := must(Compare(schoolFees(), all)); !reflect.DeepEqual(got, plainCompare(schoolFees(), all)) {
+	if got := must(Compare(fridayRequest(), all)); !reflect.DeepEqual(got, plainCompare(fridayRequest(), all)) {
 		t.Errorf("got %d quotes, and %+v", len(got.Quotes), got.Unavailable)
 	}
 }

@@ -39,7 +39,7 @@ func TestOnlyTheSumHasToLeaveSomethingAfterTheTrip(t *testing.T) {
 func TestACountOutOfRangeIsAnErrorAndNotARefusal(t *testing.T) {
 	for _, count := range []int{-1, 0, 11, 1<<32 + 2} {
 		var refusal Refusal
-		if _, err := WorkForwardSplit(unlimited(), 1000, count); err == nil || errors.As(err, &refusal) {
+		if _, err := WorkForwardSplit(unlimitedTariff(), 1000, count); err == nil || errors.As(err, &refusal) {
 			t.Errorf("%d: got %v", count, err)
 		}
 	}
@@ -65,19 +65,6 @@ func TestMaxTransfersOutOfRangeIsAnInvalidRequest(t *testing.T) {
 		}
 	}
 }
-
-func atMost(transfers int, need string) Request {
-	return Request{Need: rupees(need), Sent: january(7), Due: january(10), MaxTransfers: transfers}
-}
-
-// The sample's quotes for 185,000 rupees.
-const (
-	himalInTwo    = "Himal: 2 of 2564 = 5128, accepted [7 8], ready [9 10], collected 10, home 10 with 185000.00, 0 late"
-	cornicheInTwo = "Corniche: 2 of 2566 = 5132, accepted [7 7], ready [7 7], collected 7, home 7 with 185050.00, 0 late"
-	dhowInOne     = "Dhow: 1 of 5008 = 5008, accepted [7], ready [11], collected 12, home 13 with 185011.00, 3 late"
-	pocketInEight = "Pocket: 8 of 635 = 5080, accepted [7 7 7 8 8 8 9 9], ready [7 7 7 8 8 8 9 9], " +
-		"collected 9, home 9 with 185074.56, 0 late"
-)
 
 func TestTwoTransfersArriveInTimeWhereOneCannot(t *testing.T) {
 	_, all := sample(t)

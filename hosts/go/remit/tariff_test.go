@@ -6,42 +6,19 @@ import (
 	"testing"
 )
 
-func must[T any](value T, err error) T {
-	if err != nil {
-		panic(err)
-	}
-	return value
-}
-
-func riyals(text string) Riyals { return must(ParseRiyals(text)) }
-func rupees(text string) Rupees { return must(ParseRupees(text)) }
-
-func stepped() Tariff {
-	limit := rupees("150000")
-	return Tariff{
-		Bands: []FeeBand{
-			{From: 1, To: 1000, Flat: riyals("10")},
-			{From: 1001, To: 2999, Flat: riyals("20"), Percent: must(ParsePercent("0.25"))},
-			{From: 3100, To: 9000},
-		},
-		MinAmount: 5, MaxAmount: 5000, Rate: must(ParseRate("36.5425")),
-		PayoutStep: rupees("10"), MaxPayout: &limit, PickupFee: rupees("100"), TripCost: rupees("350"),
-	}
-}
-
 func TestEveryLineOfABreakdownComesBack(t *testing.T) {
 	want := Breakdown{
 		Amount: 1401, FlatFee: riyals("20"), PercentFee: riyals("3.51"), Exchanged: riyals("1377.49"),
 		Rate: must(ParseRate("36.5425")), Converted: rupees("50336.92"), Rounding: rupees("6.92"),
 		Payout: rupees("50330"), PickupFee: rupees("100"), TripCost: rupees("350"), Delivered: rupees("49880"),
 	}
-	if got := must(WorkForward(stepped(), 1401)); got != want {
+	if got := must(WorkForward(tieredTariff(), 1401)); got != want {
 		t.Errorf("got %+v", got)
 	}
 }
 
 func TestNoStepOrLimitMeansThatEveryPaisaIsPaid(t *testing.T) {
-	tariff := stepped()
+	tariff := tieredTariff()
 	tariff.PayoutStep, tariff.MaxPayout = Rupees{}, nil
 	if got := must(WorkForward(tariff, 4999)).Payout; got != rupees("182675.95") {
 		t.Errorf("got %v", got)
@@ -52,7 +29,7 @@ func TestEachRefusalComesBack(t *testing.T) {
 	for amount, want := range map[int64]Refusal{
 		4: BelowMinimum, 5001: AboveMaximum, 3000: NoFeeBand, 5000: PayoutTooLarge, 22: NothingLeft,
 	} {
-		if _, err := WorkForward(stepped(), amount); !errors.Is(err, want) {
+		if _, err := WorkForward(tieredTariff(), amount); !errors.Is(err, want) {
 			t.Errorf("%d: got %v", amount, err)
 		}
 	}
@@ -66,7 +43,7 @@ func TestAnInvalidTariffIsAnError(t *testing.T) {
 		"valid Rate":                func(t *Tariff) { t.Rate = Rate{} },
 		"valid Percent":             func(t *Tariff) { t.Bands[0].Percent = must(ParsePercent("100")) },
 	} {
-		tariff := stepped()
+		tariff := tieredTariff()
 		spoil(&tariff)
 		if _, err := WorkForward(tariff, 1401); !mentions(err, want) {
 			t.Errorf("%s: got %v", want, err)

@@ -143,100 +143,21 @@ func plainCompare(request Request, providers []Provider) (comparison Comparison)
 	return comparison
 }
 
-func oneOf[T any](r *rand.Rand, choices ...T) T { return choices[r.IntN(len(choices))] }
-
-// The amounts are small, so that trying each of them is quick.
-func randomTariff(r *rand.Rand) Tariff {
-	t := Tariff{
-		MinAmount: 1 + r.Int64N(40), MaxAmount: 40 + r.Int64N(260),
-		Rate:       Rate{30_000_000 + r.Int64N(15_000_000)},
-		PayoutStep: Rupees{oneOf[int64](r, 0, 1, 25, 100, 1000, 10_000)},
-		PickupFee:  Rupees{oneOf(r, 0, r.Int64N(10_000))},
-		TripCost:   Rupees{oneOf(r, 0, r.Int64N(40_000))},
-	}
-	if r.IntN(3) == 0 {
-		t.MaxPayout = &Rupees{1 + r.Int64N(800_000)}
-	}
-	from := int64(1)
-	for range r.IntN(12) {
-		band := FeeBand{from, from + r.Int64N(60), Riyals{r.Int64N(3000)}, Percent{oneOf(r, 0, r.Int64N(500), r.Int64N(10_000))}}
-		t.Bands = slices.Insert(t.Bands, r.IntN(len(t.Bands)+1), band)
-		from = band.To + 1 + oneOf[int64](r, 0, 0, 0, 1, 15)
-	}
-	return t
-}
-
-func randomCalendar(r *rand.Rand, near Date) (c Calendar) {
-	for range oneOf(r, 0, 1, 2, 6) {
-		c.Weekend = append(c.Weekend, time.Weekday(r.IntN(7)))
-	}
-	for range oneOf(r, 0, 1, 3, 15) {
-		// Some are on the same day of another year, and mustn't count.
-		if holiday := near.plus(r.IntN(20) - 2 + oneOf(r, 0, 0, 0, 365, -365)); holiday.Year >= 2000 {
-			c.Holidays = append(c.Holidays, holiday)
-		}
-	}
-	return c
-}
-
-func randomSchedule(r *rand.Rand, near Date) Schedule {
-	perDay := oneOf(r, 0, 1, 1, 2, 3, 100)
-	return Schedule{randomCalendar(r, near), r.Int64N(5), randomCalendar(r, near), r.Int64N(4), perDay}
-}
-
-func randomMarket(r *rand.Rand) (Request, []Provider) {
-	// The ends of a year and of February are near, in leap years and others, and so is the first day allowed.
-	sent := oneOf(r, january(7), Date{2027, 12, 20}, Date{2028, 2, 20}, Date{2000, 2, 20}, Date{2000, 1, 3}).plus(r.IntN(12))
-	request := Request{Need: Rupees{1 + r.Int64N(500_000)}, Sent: sent, Due: sent.plus(r.IntN(16) - 2)}
-
-	// Providers share a few tariffs, with small changes in the fare, so that prices often tie.
-	tariffs := []Tariff{randomTariff(r), randomTariff(r), randomTariff(r)}
-	providers := make([]Provider, oneOf(r, 0, 1, 2, 5, 10, 40))
-	for i := range providers {
-		tariff := oneOf(r, tariffs...)
-		tariff.TripCost.units += oneOf[int64](r, 0, 0, 1, 500)
-		schedule := randomSchedule(r, sent)
-		providers[i] = Provider{"", tariff, schedule}
-	}
-	return request, providers
-}
-
-// randomStep is a common note, or a number that has nothing to do with the tariff's other figures.
-func randomStep(r *rand.Rand) int64 {
-	return oneOf(r, 0, 1, 5, 10, 50, 2+r.Int64N(60), 1+r.Int64N(1000))
-}
-
-// seededMarket allows splits for every other seed, and then often needs more than one transfer can carry.
-// From seed 4,000 on, its providers have steps.
-func seededMarket(seed uint64) (Request, []Provider) {
-	r := rand.New(rand.NewPCG(seed/2, 0))
-	request, providers := randomMarket(r)
-	if seed%2 == 1 {
-		request.MaxTransfers = 1 + r.IntN(10)
-		request.Need.units += oneOf(r, 0, r.Int64N(4_000_000))
-	}
-	if seed%4 == 1 {
-		// With no flat fee, providers whose limits differ often tie on the total but not on the count.
-		for i := range providers {
-			providers[i].Tariff.Bands = []FeeBand{{From: 1, To: 300}}
-			providers[i].Tariff.MaxAmount = 40 + r.Int64N(260)
-		}
-	}
-	if seed >= 4000 {
-		for i := range providers {
-			providers[i].Tariff.AmountStep = randomStep(r)
-		}
-	}
-	return request, providers
-}
-
 func TestCompareAgreesWithAPlainVersion(t *testing.T) {
+	markets := slices.Concat(
+		slices.Repeat([]marketFeatures{{}}, 2000),
+		slices.Repeat([]marketFeatures{{splits: true}}, 1000),
+		slices.Repeat([]marketFeatures{{splits: true, noFees: true}}, 1000),
+		slices.Repeat([]marketFeatures{{steps: true}}, 2000),
+		slices.Repeat([]marketFeatures{{steps: true, splits: true}}, 1000),
+		slices.Repeat([]marketFeatures{{steps: true, splits: true, noFees: true}}, 1000),
+	)
 	var decidedBy [6]int
 	var quotesByCount [10]int
-	for seed := range uint64(8000) {
+	for seed, features := range markets {
 		// Each side gets its own copy, in case the code under test changes what it's given.
-		request, providers := seededMarket(seed)
-		_, untouched := seededMarket(seed)
+		request, providers := seededMarket(uint64(seed), features)
+		_, untouched := seededMarket(uint64(seed), features)
 		want := plainCompare(request, untouched)
 		if got, err := Compare(request, providers); err != nil || !reflect.DeepEqual(got, want) {
 			t.Fatalf("seed %d: %+v\nfrom %+v\ngot  %+v, %v\nwant %+v", seed, request, untouched, got, err, want)

@@ -298,3 +298,13 @@ func TestAnErrorGivesTheFirstNameThatCanBeRead(t *testing.T) {
 		}
 	}
 }
+
+func TestAStepIsReadOnlyAsAWholeNumber(t *testing.T) {
+	for _, step := range []string{`null`, `2.5`, `"10"`, `10, "AmountStep": 1`} {
+		var provider Provider
+		err := json.Unmarshal([]byte(`{"Tariff": {"AmountStep": `+step+`}}`), &provider)
+		if !mentions(err, "AmountStep") {
+			t.Errorf("%s: got %+v, %v", step, provider.Tariff, err)
+		}
+	}
+}

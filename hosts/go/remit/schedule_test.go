@@ -47,3 +47,28 @@ func TestEveryWeekendDayOfBothCalendarsCounts(t *testing.T) {
 		t.Errorf("got %+v", got)
 	}
 }
+
+func TestACheaperQuoteIsLateIfTheFamilyCannotGetThereAndBack(t *testing.T) {
+	request, all := sample(t)
+	all[corniche].Tariff.Rate = must(ParseRate("37.5"))
+	all[corniche].Schedule.TripDays = 2
+	expectQuotes(t, request, all,
+		"Himal: 1 of 1393 = 1393, accepted [7], ready [9], collected 10, home 10 with 50000.00, 0 late",
+		// They get there on Saturday the 9th, when it's closed.
+		"Corniche: 1 of 1369 = 1369, accepted [7], ready [7], collected 10, home 12 with 50000.00, 2 late",
+		"Dhow: 1 of 1369 = 1369, accepted [7], ready [11], collected 12, home 13 with 50004.00, 3 late",
+		beyondLimits("Pocket"))
+}
+
+func TestEachWeekdayClosesItsOwnDay(t *testing.T) {
+	for day := 10; day <= 16; day++ {
+		closed := time.Date(2027, time.January, day, 0, 0, 0, 0, time.UTC).Weekday()
+		schedule := Schedule{PickupDays: Calendar{Weekend: []time.Weekday{closed}}}
+		request := fridayRequest()
+		request.Sent = january(day)
+		quote := must(Compare(request, []Provider{{"", tieredTariff(), schedule}})).Quotes[0]
+		if quote.Arrives != january(day+1) {
+			t.Errorf("%v: got %v", closed, quote.Arrives)
+		}
+	}
+}

@@ -80,3 +80,34 @@ func TestEachProviderOfALargeMarketIsListedOnce(t *testing.T) {
 		t.Errorf("got %d quotes, and %+v", len(got.Quotes), got.Unavailable)
 	}
 }
+
+// Each sum of rupees here is too many paisa for 32 bits.
+func TestLargeCostsAreCarriedWhole(t *testing.T) {
+	tariff := unlimitedTariff()
+	tariff.Bands[0].Flat = riyals("4000000.01")
+	tariff.Rate, tariff.PayoutStep = must(ParseRate("999.999999")), rupees("700000000.07")
+	tariff.PickupFee, tariff.TripCost = rupees("50000000.03"), rupees("60000000.05")
+	limit := rupees("5600000000.56")
+	tariff.MaxPayout = &limit
+	request := fridayRequest()
+	request.Need = rupees("5000000000")
+	want := must(plainForward(tariff, 9_600_001, 1))
+	quote := must(Compare(request, []Provider{{Tariff: tariff}})).Quotes[0]
+	if quote.Breakdown != want || quote.Payout != limit || quote.Surplus != rupees("490000000.48") {
+		t.Errorf("got %+v", quote)
+	}
+
+	// With one riyal less, nearly a whole step is lost in rounding.
+	if got := must(WorkForward(tariff, 9_600_000)); got != must(plainForward(tariff, 9_600_000, 1)) {
+		t.Errorf("got %+v", got)
+	}
+}
+
+func TestEveryBandOfALongListCounts(t *testing.T) {
+	tariff := largeMarket(1, 300, 0)[0].Tariff
+	for _, band := range tariff.Bands {
+		if got, err := WorkForward(tariff, band.To); err != nil || got.FlatFee != band.Flat {
+			t.Errorf("%+v: got %+v, %v", band, got, err)
+		}
+	}
+}

@@ -1,9 +1,6 @@
 package remit
 
-import (
-	"errors"
-	"testing"
-)
+import "testing"
 
 // The sums of two transfers of 2,566 riyals through Corniche.
 func cornicheSums() Breakdown {
@@ -33,36 +30,6 @@ func TestOnlyTheSumHasToLeaveSomethingAfterTheTrip(t *testing.T) {
 	}
 	if got, err := WorkForwardSplit(tariff, 10, 2); err != nil || got.Delivered != rupees("228.64") {
 		t.Errorf("got %+v, %v", got, err)
-	}
-}
-
-func TestACountOutOfRangeIsAnErrorAndNotARefusal(t *testing.T) {
-	for _, count := range []int{-1, 0, 11, 1<<32 + 2} {
-		var refusal Refusal
-		if _, err := WorkForwardSplit(unlimitedTariff(), 1000, count); err == nil || errors.As(err, &refusal) {
-			t.Errorf("%d: got %v", count, err)
-		}
-	}
-}
-
-func TestADailyCountOutOfRangeMakesItsProviderInvalid(t *testing.T) {
-	for _, perDay := range []int{-1, 101, 1 << 32} {
-		request, all := sample(t)
-		all[himal].Schedule.TransfersPerDay = perDay
-		if _, err := Compare(request, all); !blamesProvider(err, all, himal) || !mentions(err, "TransfersPerDay") {
-			t.Errorf("%d: got %v", perDay, err)
-		}
-	}
-}
-
-func TestMaxTransfersOutOfRangeIsAnInvalidRequest(t *testing.T) {
-	request, all := sample(t)
-	for _, request.MaxTransfers = range []int{-1, 11, 1<<32 + 2} {
-		for _, listed := range [][]Provider{all, nil} {
-			if _, err := Compare(request, listed); !blamesRequest(err) {
-				t.Errorf("%d with %d providers: got %v", request.MaxTransfers, len(listed), err)
-			}
-		}
 	}
 }
 

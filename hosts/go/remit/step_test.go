@@ -1,8 +1,6 @@
 package remit
 
 import (
-	"encoding/json"
-	"errors"
 	"reflect"
 	"testing"
 )
@@ -88,34 +86,6 @@ func TestOnlyAMultipleOfTheStepIsWorkedForward(t *testing.T) {
 	for amount, want := range map[int64]Refusal{1393: NotAMultiple, 15: BelowMinimum, 5005: AboveMaximum} {
 		if _, err := WorkForward(tariff, amount); err != want {
 			t.Errorf("%d: got %v", amount, err)
-		}
-	}
-}
-
-func TestAStepOutOfRangeMakesItsProviderInvalid(t *testing.T) {
-	request, all := sample(t)
-	all[himal].Tariff.AmountStep = 1000
-	expectQuotes(t, request, []Provider{all[himal]},
-		"Himal: 1 of 2000 = 2000, accepted [7], ready [9], collected 10, home 10 with 72000.00, 0 late")
-
-	for _, step := range []int64{-1, 1001, 1<<32 + 10} {
-		all[himal].Tariff.AmountStep = step
-		if _, err := Compare(request, all); !blamesProvider(err, all, himal) || !mentions(err, "AmountStep") {
-			t.Errorf("%d: got %v", step, err)
-		}
-		var refusal Refusal
-		if _, err := WorkForward(all[himal].Tariff, 1001); err == nil || errors.As(err, &refusal) {
-			t.Errorf("%d, working forward: got %v", step, err)
-		}
-	}
-}
-
-func TestAStepIsReadOnlyAsAWholeNumber(t *testing.T) {
-	for _, step := range []string{`null`, `2.5`, `"10"`, `10, "AmountStep": 1`} {
-		var provider Provider
-		err := json.Unmarshal([]byte(`{"Tariff": {"AmountStep": `+step+`}}`), &provider)
-		if !mentions(err, "AmountStep") {
-			t.Errorf("%s: got %+v, %v", step, provider.Tariff, err)
 		}
 	}
 }

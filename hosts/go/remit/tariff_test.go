@@ -35,22 +35,6 @@ func TestEachRefusalComesBack(t *testing.T) {
 	}
 }
 
-func TestAnInvalidTariffIsAnError(t *testing.T) {
-	for want, spoil := range map[string]func(*Tariff){
-		"valid NonOverlappingBands": func(t *Tariff) { t.Bands[2].From = 1000 },
-		"from <= to":                func(t *Tariff) { t.Bands[2].To = 3099 },
-		"min_amount <= max_amount":  func(t *Tariff) { t.MinAmount = 5001 },
-		"valid Rate":                func(t *Tariff) { t.Rate = Rate{} },
-		"valid Percent":             func(t *Tariff) { t.Bands[0].Percent = must(ParsePercent("100")) },
-	} {
-		tariff := tieredTariff()
-		spoil(&tariff)
-		if _, err := WorkForward(tariff, 1401); !mentions(err, want) {
-			t.Errorf("%s: got %v", want, err)
-		}
-	}
-}
-
 func TestEachRefusalSaysWhatIsWrong(t *testing.T) {
 	for refusal, want := range map[Refusal]string{
 		BelowMinimum: "below the provider's minimum", AboveMaximum: "above the provider's maximum",

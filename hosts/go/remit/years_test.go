@@ -1,21 +1,13 @@
 package remit
 
 import (
+	"math/rand/v2"
 	"reflect"
 	"testing"
+	"time"
 )
 
-func TestACheaperQuoteIsLateIfTheFamilyCannotGetThereAndBack(t *testing.T) {
-	request, all := sample(t)
-	all[corniche].Tariff.Rate = must(ParseRate("37.5"))
-	all[corniche].Schedule.TripDays = 2
-	expectQuotes(t, request, all,
-		"Himal: 1 of 1393 = 1393, accepted [7], ready [9], collected 10, home 10 with 50000.00, 0 late",
-		// They get there on Saturday the 9th, when it's closed.
-		"Corniche: 1 of 1369 = 1369, accepted [7], ready [7], collected 10, home 12 with 50000.00, 2 late",
-		"Dhow: 1 of 1369 = 1369, accepted [7], ready [11], collected 12, home 13 with 50004.00, 3 late",
-		beyondLimits("Pocket"))
-}
+// This file tests that a supplied date has to be from 2000 to 2069, and how a refusal is explained.
 
 func explainsHijri(err error) bool {
 	return mentions(err, "dates must be Gregorian and from 2000 on", "Hijri")
@@ -89,4 +81,40 @@ func TestMoneyCanBeSentOnTheFirstDayOf2000(t *testing.T) {
 		"Corniche: 1 of 1405 = 1405, accepted [2000-01-01], ready [2000-01-01], collected 2000-01-02, home 2000-01-02 with 50030.00, 0 late",
 		"Dhow: 1 of 1369 = 1369, accepted [2000-01-02], ready [2000-01-04], collected 2000-01-04, home 2000-01-05 with 50004.00, 1 late",
 		beyondLimits("Pocket"))
+}
+
+// A month in Bikram Sambat has up to 32 days, and the second Hijri month can have 30, so not all of their
+// dates exist in the Gregorian calendar. Those need the same explanation as the rest.
+func TestADateIsRefusedForItsYearJustOutside2000To2069WhereverItIs(t *testing.T) {
+	for seed := range uint64(4000) {
+		r := rand.New(rand.NewPCG(seed, 0))
+		request, all := randomMarket(r)
+		dates, owners := []*Date{&request.Sent, &request.Due}, map[*Date]int{}
+		for i, provider := range all {
+			for _, holidays := range [][]Date{provider.Schedule.BusinessDays.Holidays, provider.Schedule.PickupDays.Holidays} {
+				for at := range holidays {
+					dates, owners[&holidays[at]] = append(dates, &holidays[at]), i
+				}
+			}
+		}
+		date := oneOf(r, dates...)
+		year := oneOf(r, r.IntN(2000), 1448, 1999, 2000, 2000+r.IntN(70), 2069, 2070, 2083, 2070+r.IntN(9000))
+		*date = Date{year, time.Month(1 + r.IntN(12)), oneOf(r, 1, 1+r.IntN(28), 29+r.IntN(4))}
+		isTooEarly, isTooLate, exists := year < 2000, year >= 2070, date.plus(0) == *date
+		isExplained := func(err error) bool {
+			return explainsHijri(err) == isTooEarly && explainsBikramSambat(err) == isTooLate
+		}
+
+		_, err := Compare(request, all)
+		if !isExplained(err) || (err == nil) != (exists && !isTooEarly && !isTooLate) {
+			t.Fatalf("seed %d: got %v for %v", seed, err, date)
+		}
+		owner, isHoliday := owners[date]
+		if err != nil && (isHoliday && !blamesProvider(err, all, owner) || !isHoliday && !blamesRequest(err)) {
+			t.Fatalf("seed %d: %v was blamed on the wrong part: %v", seed, date, err)
+		}
+		if _, err := ParseDate(date.String()); err != nil && !isExplained(err) {
+			t.Fatalf("seed %d: got %v in reading %v", seed, err, date)
+		}
+	}
 }

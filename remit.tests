@@ -4,7 +4,7 @@ import ./tariff { FeeBand }
 
 fn january(day: time.Day) -> Date { Date { year: 2027, month: 1, day } }
 
-fn school_fees() -> Request { Request { need: 40_000, sent: january(7), due: january(10) } }
+fn usual_request() -> Request { Request { need: 40_000, sent: january(7), due: january(10) } }
 
 // It's always open, takes up to 2,000 riyals, and delivers `days` after the money is sent.
 fn provider(flat: Fee, days: Size, rate: Rate = 40) -> Provider {
@@ -19,9 +19,18 @@ fn provider(flat: Fee, days: Size, rate: Rate = 40) -> Provider {
   }
 }
 
+// A provider with Himal Express's fee, rate and payout step, and a trip to collect.
+fn himal(processing_days: Size, trip_days: Size) -> Provider {
+  offer = provider(15, processing_days, rate: 36.3)
+  Provider {
+    tariff: Tariff { ..offer.tariff, payout_step: 100 },
+    schedule: Schedule { ..offer.schedule, trip_days },
+  }
+}
+
 test "a quote is its amount worked forward, with the surplus and the arrival date" {
   offer = provider(12.5, 2)
-  quote = compare(school_fees(), [offer]).quotes[0]
+  quote = compare(usual_request(), [offer]).quotes[0]
   expect quote.breakdown == work_forward(offer.tariff, 1013)
   expect quote.surplus == 20
   expect quote.timeline.arrives == january(9)
@@ -29,17 +38,17 @@ test "a quote is its amount worked forward, with the surplus and the arrival dat
 
 test "the due date itself is in time" {
   (days, days_late) = each((0, 0), (3, 0), (4, 1), (10, 7))
-  expect compare(school_fees(), [provider(10, days)]).quotes[0].days_late == days_late
+  expect compare(usual_request(), [provider(10, days)]).quotes[0].days_late == days_late
 }
 
 test "a due date that has passed still gets quotes, which are late" {
-  request = Request { ..school_fees(), due: january(5) }
+  request = Request { ..usual_request(), due: january(5) }
   expect compare(request, [provider(10, 0)]).quotes[0].days_late == 2
 }
 
 test "a provider that can't deliver is listed with the reason" {
   providers = [provider(1001, 0), provider(10, 0), provider(10, 3_000_000)]
-  comparison = compare(school_fees(), providers)
+  comparison = compare(usual_request(), providers)
   expect comparison.quotes.map(quote => quote.provider) == [1]
   expect comparison.unavailable == [
     Unavailable { provider: 0, reason: :beyond_limits },
@@ -47,10 +56,10 @@ test "a provider that can't deliver is listed with the reason" {
   ]
 }
 
-expect compare(school_fees(), []) == Comparison { quotes: [], unavailable: [] }
+expect compare(usual_request(), []) == Comparison { quotes: [], unavailable: [] }
 
 fn ranking(providers: [Provider]) -> List<Size> {
-  compare(school_fees(), providers).quotes.map(quote => quote.provider)
+  compare(usual_request(), providers).quotes.map(quote => quote.provider)
 }
 
 test "the cheapest quote that is in time is first, however cheap a late one is" {
@@ -69,37 +78,24 @@ test "at the same price, more rupees win, then an earlier day, then the caller's
 test "at the same price, the rupees at home decide and not the payout" {
   better_rate = provider(10, 0, rate: 40.03)
   far = Provider { ..better_rate, tariff: Tariff { ..better_rate.tariff, trip_cost: 25 } }
-  quotes = compare(school_fees(), [far, provider(10, 0, rate: 40.01)]).quotes
+  quotes = compare(usual_request(), [far, provider(10, 0, rate: 40.01)]).quotes
   expect quotes.map(quote => (quote.provider, quote.breakdown.amount)) == [(1, 1010), (0, 1010)]
   expect quotes[0].breakdown.payout < quotes[1].breakdown.payout
 }
 
 test "at the same price and rupees, the day at home decides and not an earlier step" {
-  quotes = compare(Request { ..school_fees(), due: january(11) }, [plain(0, 2), plain(3, 0)]).quotes
+  quotes =
+    compare(Request { ..usual_request(), due: january(11) }, [himal(0, 2), himal(3, 0)]).quotes
   expect quotes.map(quote => (quote.provider, quote.days_late)) == [(1, 0), (0, 0)]
   expect quotes[0].timeline.collected > quotes[1].timeline.collected
-}
-
-// Himal Express's tariff, with both offices open every day.
-fn plain(processing_days: Size, trip_days: Size) -> Provider {
-  bands: List<FeeBand> = [FeeBand { from: 1, to: 5000, flat: 15 }]
-  Provider {
-    tariff: Tariff { bands, min_amount: 20, max_amount: 5000, rate: 36.3, payout_step: 100 },
-    schedule: Schedule {
-      business_days: Calendar {},
-      processing_days,
-      pickup_days: Calendar {},
-      trip_days,
-    },
-  }
 }
 
 test "the family travels out while the transfer is processed, and collects once both are done" {
   (processing_days, trip_days, ready, collected, arrives, days_late) =
     each((0, 2, 7, 9, 11, 1), (2, 2, 9, 9, 11, 1), (2, 3, 9, 10, 13, 3))
 
-  request = Request { ..school_fees(), need: 50_000 }
-  quote = compare(request, [plain(processing_days, trip_days)]).quotes[0]
+  request = Request { ..usual_request(), need: 50_000 }
+  quote = compare(request, [himal(processing_days, trip_days)]).quotes[0]
   expect quote.breakdown.amount == 1393 and quote.days_late == days_late
   expect quote.timeline == Timeline {
     accepted: january(7),
@@ -110,7 +106,7 @@ test "the family travels out while the transfer is processed, and collects once 
 }
 
 test "the family sets out on the day of sending, even if the provider is closed then" {
-  offer = plain(0, 2)
+  offer = himal(0, 2)
   business_days = Calendar { weekend: [:friday, :saturday] }
   closed = Provider { ..offer, schedule: Schedule { ..offer.schedule, business_days } }
   quote = compare(Request { need: 50_000, sent: january(8), due: january(10) }, [closed]).quotes[0]
@@ -125,7 +121,7 @@ test "the family sets out on the day of sending, even if the provider is closed 
 
 test "a date that is worked out may be later than any that can be supplied" {
   last = Date { year: 2069, month: 12, day: 31 }
-  quote = compare(Request { need: 50_000, sent: last, due: last }, [plain(2, 0)]).quotes[0]
+  quote = compare(Request { need: 50_000, sent: last, due: last }, [himal(2, 0)]).quotes[0]
   expect quote.breakdown.amount == 1393 and quote.days_late == 2
   expect quote.timeline.arrives == Date { year: 2070, month: 1, day: 2 }
 }
@@ -135,7 +131,7 @@ fn Provider.accepting(self, per_day: TransfersPerDay) -> Provider {
 }
 
 fn at_most(max_transfers: TransferCount, need: Sum) -> Request {
-  Request { ..school_fees(), need, max_transfers }
+  Request { ..usual_request(), need, max_transfers }
 }
 
 // Each quote's provider, its count of transfers and the amount of each.

@@ -1,5 +1,5 @@
 // The fee jumps up after 1,000 riyals, and is waived from 3,000.
-fn stepped() -> Tariff {
+fn tiered() -> Tariff {
   Tariff {
     bands: [
       FeeBand { from: 1, to: 1000, flat: 10 },
@@ -16,7 +16,7 @@ fn stepped() -> Tariff {
 }
 
 test "a breakdown shows every deduction" {
-  expect work_forward(stepped(), 1401) == Breakdown {
+  expect work_forward(tiered(), 1401) == Breakdown {
     amount: 1401,
     flat_fee: 20,
     percent_fee: 3.51,  // 3.5025, rounded up
@@ -32,34 +32,34 @@ test "a breakdown shows every deduction" {
 }
 
 test "one more riyal delivers less where the fee jumps" {
-  expect work_forward(stepped(), 1000).delivered == 35_720
-  expect work_forward(stepped(), 1001).delivered == 35_300
+  expect work_forward(tiered(), 1000).delivered == 35_720
+  expect work_forward(tiered(), 1001).delivered == 35_300
 }
 
 test "the limits include their own ends" {
-  expect work_forward(stepped(), 49) fails :below_minimum
-  expect work_forward(stepped(), 50).payout == 1460
-  expect work_forward(stepped(), 5000).payout == 182_710
-  expect work_forward(stepped(), 5001) fails :above_maximum
+  expect work_forward(tiered(), 49) fails :below_minimum
+  expect work_forward(tiered(), 50).payout == 1460
+  expect work_forward(tiered(), 5000).payout == 182_710
+  expect work_forward(tiered(), 5001) fails :above_maximum
 
-  capped = Tariff { ..stepped(), max_payout: 36_170 }
+  capped = Tariff { ..tiered(), max_payout: 36_170 }
   expect work_forward(capped, 1000).payout == 36_170
   expect work_forward(capped, 1013) fails :payout_too_large
 }
 
 test "an amount between two bands is refused" {
   bands: List<FeeBand> = [FeeBand { from: 200, to: 300 }, FeeBand { from: 1, to: 100 }]
-  expect work_forward(Tariff { ..stepped(), bands }, 150) fails :no_fee_band
+  expect work_forward(Tariff { ..tiered(), bands }, 150) fails :no_fee_band
 }
 
 test "an amount that the costs would use up is refused" {
-  tariff = Tariff { ..stepped(), min_amount: 1 }
+  tariff = Tariff { ..tiered(), min_amount: 1 }
   expect work_forward(tariff, each(1, 10, 22)) fails :nothing_left
   expect work_forward(tariff, 23).delivered == 20
 }
 
 test "each transfer of a split has its own band, fees and rounding, and the trip is taken once" {
-  expect work_forward(stepped(), 2566, 2) == Breakdown {
+  expect work_forward(tiered(), 2566, 2) == Breakdown {
     amount: 5132,
     flat_fee: 40,
     percent_fee: 12.84,  // 6.415 each, rounded up
@@ -75,14 +75,14 @@ test "each transfer of a split has its own band, fees and rounding, and the trip
 }
 
 test "each transfer of a split has to meet the limits by itself" {
-  capped = Tariff { ..stepped(), max_payout: 100_000 }
+  capped = Tariff { ..tiered(), max_payout: 100_000 }
   expect work_forward(capped, 49, 2) fails :below_minimum
   expect work_forward(capped, 2566, 2).payout == 185_600
   expect work_forward(capped, 2800, 2) fails :payout_too_large
 }
 
 test "only the sum of a split has to leave something after the trip" {
-  tariff = Tariff { ..stepped(), trip_cost: 2720 }
+  tariff = Tariff { ..tiered(), trip_cost: 2720 }
   expect work_forward(tariff, 50, each(1, 2)) fails :nothing_left
   expect work_forward(tariff, 50, 3).delivered == 1360
 }
@@ -94,26 +94,26 @@ test "bands may touch, in any order, but not overlap" {
 }
 
 test "the smallest amount covers the fees, the rounding and the trip" {
-  expect smallest_amount(stepped(), 49_880) == 1401
-  expect smallest_amount(stepped(), 49_880.01) == 1402
+  expect smallest_amount(tiered(), 49_880) == 1401
+  expect smallest_amount(tiered(), 49_880.01) == 1402
 }
 
 test "the amount stays under a jump in the fee for as long as it can" {
-  expect smallest_amount(stepped(), 35_720) == 1000
-  expect smallest_amount(stepped(), 35_721) == 1013
+  expect smallest_amount(tiered(), 35_720) == 1000
+  expect smallest_amount(tiered(), 35_721) == 1013
 }
 
 test "the amount goes up to a threshold where the fee is waived" {
-  expect smallest_amount(stepped(), 108_130) == 2999
-  expect smallest_amount(stepped(), 108_131) == 3000
-  expect work_forward(stepped(), 3000).delivered == 109_170
+  expect smallest_amount(tiered(), 108_130) == 2999
+  expect smallest_amount(tiered(), 108_131) == 3000
+  expect work_forward(tiered(), 3000).delivered == 109_170
 }
 
 test "the provider's limits bound the amount" {
-  expect smallest_amount(stepped(), 1) == 50
-  expect smallest_amount(stepped(), 182_260) == 5000
-  expect smallest_amount(stepped(), 182_261) is none
-  expect smallest_amount(Tariff { ..stepped(), bands: [] }, 1) is none
+  expect smallest_amount(tiered(), 1) == 50
+  expect smallest_amount(tiered(), 182_260) == 5000
+  expect smallest_amount(tiered(), 182_261) is none
+  expect smallest_amount(Tariff { ..tiered(), bands: [] }, 1) is none
 }
 
 test "a band whose payout is over the limit gives way to a dearer one that fits" {
@@ -131,17 +131,17 @@ test "the largest and smallest numbers are worked exactly" {
 }
 
 test "the transfers of a split share the need and the trip, and each pays its own pickup fee" {
-  expect smallest_amount(stepped(), 185_050, 2) == 2566
-  expect smallest_amount(stepped(), 185_050.01, 2) == 2567
-  expect smallest_amount(stepped(), 1, 10) == 50
-  expect smallest_amount(stepped(), 1_825_750, 10) == 5000
-  expect smallest_amount(stepped(), 1_825_750.01, 10) is none
+  expect smallest_amount(tiered(), 185_050, 2) == 2566
+  expect smallest_amount(tiered(), 185_050.01, 2) == 2567
+  expect smallest_amount(tiered(), 1, 10) == 50
+  expect smallest_amount(tiered(), 1_825_750, 10) == 5000
+  expect smallest_amount(tiered(), 1_825_750.01, 10) is none
 }
 
-fn in_steps_of(amount_step: AmountStep) -> Tariff { Tariff { ..stepped(), amount_step } }
+fn in_steps_of(amount_step: AmountStep) -> Tariff { Tariff { ..tiered(), amount_step } }
 
 test "working forward refuses an amount that isn't a multiple of the step, and rounds nothing" {
-  expect work_forward(in_steps_of(10), 1400) == work_forward(stepped(), 1400)
+  expect work_forward(in_steps_of(10), 1400) == work_forward(tiered(), 1400)
   expect work_forward(in_steps_of(10), each(1399, 1401)) fails :not_a_multiple
   expect work_forward(in_steps_of(10), 1405, 2) fails :not_a_multiple
 }
@@ -172,7 +172,7 @@ test "each transfer of a split is rounded up, and not their total" {
 }
 
 test "a multiple that a jump in the fee would leave short is passed over" {
-  expect smallest_amount(stepped(), 35_720) == 1000
+  expect smallest_amount(tiered(), 35_720) == 1000
   expect work_forward(in_steps_of(15), 1005).delivered == 35_450
   expect smallest_amount(in_steps_of(15), 35_720) == 1020
 }

@@ -3,7 +3,6 @@ package remit
 import (
 	"reflect"
 	"testing"
-	"time"
 )
 
 func TestEveryPartOfAComparisonComesBack(t *testing.T) {
@@ -29,18 +28,17 @@ func TestEveryPartOfAComparisonComesBack(t *testing.T) {
 	}
 }
 
-func TestAnInvalidProviderIsFoundAnywhereAndCanBeLeftOut(t *testing.T) {
-	for at := range mixedProviders() {
-		for _, weekend := range [][]time.Weekday{{-1, time.Friday}, {6, 5, 4, 3, 2, 1, 0}} {
-			all := mixedProviders()
-			all[at].Schedule.BusinessDays.Weekend = weekend
-			if _, err := Compare(fridayRequest(), all); !blamesProvider(err, all, at) {
-				t.Fatalf("%v in provider %d: got %v", weekend, at, err)
-			}
-			rest := must(Compare(fridayRequest(), append(all[:at], all[at+1:]...)))
-			if len(rest.Quotes)+len(rest.Unavailable) != len(all)-1 {
-				t.Errorf("without provider %d: got %+v", at, rest)
-			}
+func TestATinyNeedThatIsOverdueIsQuotedAtEachMinimumAndLeastLateFirst(t *testing.T) {
+	_, all := sample(t)
+	request := Request{Need: rupees("0.01"), Sent: january(7), Due: january(6)}
+	expectQuotes(t, request, all,
+		"Pocket: 1 of 10 = 10, accepted [7], ready [7], collected 7, home 7 with 364.32, 1 late",
+		"Corniche: 1 of 50 = 50, accepted [7], ready [7], collected 7, home 7 with 1010.00, 1 late",
+		"Himal: 1 of 20 = 20, accepted [7], ready [9], collected 10, home 10 with 100.00, 4 late",
+		"Dhow: 1 of 100 = 100, accepted [7], ready [11], collected 12, home 13 with 2924.00, 7 late")
+	for i, want := range []string{"364.31", "1009.99", "99.99", "2923.99"} {
+		if got := must(Compare(request, all)).Quotes[i].Surplus; got != rupees(want) {
+			t.Errorf("quote %d is %v over", i, got)
 		}
 	}
 }

@@ -25,6 +25,19 @@ func TestAQuoteIsWrittenAsJSONWithTheSameFigures(t *testing.T) {
 	}
 }
 
+func TestAnEmptyListOfAComparisonIsWrittenAsNull(t *testing.T) {
+	request, all := sample(t)
+	for want, providers := range map[string][]Provider{
+		`{"Quotes":null,"Unavailable":[{"Provider":0,"Reason":"no amount within its limits delivers enough"}]}`: {all[pocket]},
+
+		`{"Quotes":null,"Unavailable":null}`: nil,
+	} {
+		if got := must(json.Marshal(must(Compare(request, providers)))); string(got) != want {
+			t.Errorf("got %s", got)
+		}
+	}
+}
+
 func TestProvidersAreReadBackFromJSONUnchanged(t *testing.T) {
 	for seed := range uint64(100) {
 		_, want := randomMarket(rand.New(rand.NewPCG(seed, 0)))

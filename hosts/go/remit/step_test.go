@@ -113,3 +113,16 @@ func TestAProviderWithNoMultipleInItsLimitsIsValidButHasNoQuote(t *testing.T) {
 	all[pocket].Tariff.MaxAmount, all[pocket].Tariff.AmountStep = 49, 50
 	expectQuotes(t, atMost(10, "100"), []Provider{all[pocket]}, beyondLimits("Pocket"))
 }
+
+// Two or three transfers would come to 6,000 riyals.
+func TestOneTransferIsQuotedWhereEachSplitWouldRoundUpToMore(t *testing.T) {
+	_, all := sample(t)
+	all[corniche].Tariff.AmountStep, all[corniche].Tariff.MaxPayout = 50, nil
+	alone, request := []Provider{all[corniche]}, atMost(3, "215000")
+	request.Sent = january(8)
+	expectQuotes(t, request, alone,
+		"Corniche: 1 of 5900 = 5900, accepted [9], ready [9], collected 10, home 10 with 215150.00, 0 late")
+	if q := must(Compare(request, alone)).Quotes[0]; q.FlatFee != riyals("0") || q.PercentFee != riyals("0") || q.Surplus != rupees("150") {
+		t.Errorf("got %+v", q)
+	}
+}

@@ -26,9 +26,6 @@ var _ embed.FS
 type call struct {
 	heap *C.remit_Heap
 	pins runtime.Pinner
-
-	invalid error // Set if an argument couldn't be converted, so the call mustn't be made.
-	reason  error // Set if the library will refuse an argument, and its own words wouldn't say enough.
 }
 
 // Each call holds a thread, and Go ends a process that has too many. So a call needs a place in this
@@ -57,9 +54,6 @@ func (c *call) end() {
 func (c *call) check(status C.remit_TryStatus) error {
 	if status == C.remit_RETURNED {
 		return nil
-	}
-	if c.reason != nil {
-		return c.reason
 	}
 	return errors.New(C.GoString(C.remit_stopped()))
 }

@@ -5,7 +5,6 @@ import "C"
 
 import (
 	"cmp"
-	"fmt"
 	"unsafe"
 )
 
@@ -22,7 +21,7 @@ type Request struct {
 // Reading one from JSON fails for a field that it doesn't have. So to keep data of your own with it,
 // make it a named field of your struct, and don't embed it.
 type Provider struct {
-	Name     string // Only for the caller's own use.
+	Name     string // Errors give this. It has no effect on a quote.
 	Tariff   Tariff
 	Schedule Schedule
 }
@@ -70,60 +69,51 @@ type Comparison struct {
 	Unavailable []Unavailable
 }
 
-// InvalidProvider is the error for a provider whose terms break a rule, such as a rate of zero. A
-// caller can leave that provider out, and compare the others.
-type InvalidProvider struct {
-	Provider int // The provider's position in the caller's list.
-	Name     string
-	Err      error
-}
-
-func (e *InvalidProvider) Error() string {
-	return fmt.Sprintf("invalid provider %d (%q): %v", e.Provider, e.Name, e.Err)
-}
-
 // Compare ranks a quote from each provider that can deliver the need, and says why the others can't.
 func Compare(request Request, providers []Provider) (Comparison, error) {
-	comparison, err := compare(request, providers)
-	if err == nil {
-		return comparison, nil
+	comparison, err := askLibrary(request, providers)
+	if err != nil {
+		return Comparison{}, blame(request, providers, err)
 	}
-
-	// The library says which rule was broken but not by what, so try each part by itself.
-	if _, err := compare(request, nil); err != nil {
-		return Comparison{}, fmt.Errorf("invalid request: %w", err)
-	}
-	for i, provider := range providers {
-		if _, err := compare(request, providers[i:i+1]); err != nil {
-			return Comparison{}, &InvalidProvider{Provider: i, Name: provider.Name, Err: err}
-		}
-	}
-	return Comparison{}, err
+	return comparison, nil
 }
 
-func compare(request Request, providers []Provider) (Comparison, error) {
+// askLibrary makes one comparison. If that fails, the error doesn't say whose mistake it was.
+func askLibrary(request Request, providers []Provider) (Comparison, error) {
+	for _, provider := range providers {
+		if err := provider.Schedule.checkWeekdays(); err != nil {
+			return Comparison{}, err
+		}
+	}
+
 	c := begin()
 	defer c.end()
 
-	asked := C.remit_Request{
-		need:          C.int64_t(request.Need.units),
-		sent:          c.date(request.Sent),
-		due:           c.date(request.Due),
-		max_transfers: C.int64_t(cmp.Or(request.MaxTransfers, 1)),
+	asked := cRequest(request)
+	var result C.remit_Comparison
+	if err := c.check(C.remit_try_compare(c.heap, &asked, c.providers(providers), &result)); err != nil {
+		return Comparison{}, err
 	}
-	var lent C.remit_ProviderSlice
+	return goComparison(result), nil
+}
+
+func cRequest(r Request) C.remit_Request {
+	return C.remit_Request{
+		need:          C.int64_t(r.Need.units),
+		sent:          cDate(r.Sent),
+		due:           cDate(r.Due),
+		max_transfers: C.int64_t(cmp.Or(r.MaxTransfers, 1)),
+	}
+}
+
+func (c *call) providers(providers []Provider) (lent C.remit_ProviderSlice) {
 	lent.data, lent.size = lend(c, providers, func(p Provider) C.remit_Provider {
 		return C.remit_Provider{tariff: c.tariff(p.Tariff), schedule: c.schedule(p.Schedule)}
 	})
-	if c.invalid != nil {
-		return Comparison{}, c.invalid
-	}
-	var result C.remit_Comparison
-	if err := c.check(C.remit_try_compare(c.heap, &asked, lent, &result)); err != nil {
-		return Comparison{}, err
-	}
+	return lent
+}
 
-	var comparison Comparison
+func goComparison(result C.remit_Comparison) (comparison Comparison) {
 	for _, q := range unsafe.Slice(result.quotes.data, result.quotes.size) {
 		comparison.Quotes = append(comparison.Quotes, Quote{
 			Provider:  int(q.provider),
@@ -137,7 +127,7 @@ func compare(request Request, providers []Provider) (Comparison, error) {
 	for _, u := range unsafe.Slice(result.unavailable.data, result.unavailable.size) {
 		comparison.Unavailable = append(comparison.Unavailable, Unavailable{int(u.provider), reasons[u.reason]})
 	}
-	return comparison, nil
+	return comparison
 }
 
 func goTransfers(list C.remit_TransferList) []Transfer {

@@ -19,32 +19,37 @@ type Date struct {
 }
 
 func ParseDate(text string) (Date, error) {
-	t, err := time.Parse(time.DateOnly, text)
-	if err != nil {
-		// Other calendars have days that Go can't read, such as 1448-02-30 and 2083-03-32. A year has at
-		// least four digits, so 08-01-2027 isn't taken for one of those.
-		var year int
-		_, err := fmt.Sscanf(text, "%d-", &year)
-		if err == nil && strings.Index(text, "-") >= 4 && isRefusedYear(year) {
-			return Date{}, wrongCalendar(text, year)
-		}
-		return Date{}, fmt.Errorf("%q isn't a date such as 2027-01-31", text)
+	if t, err := time.Parse(time.DateOnly, text); err == nil {
+		return Date{t.Year(), t.Month(), t.Day()}, nil
 	}
-	return Date{t.Year(), t.Month(), t.Day()}, nil
+	// Other calendars have days that Go can't read, such as 1448-02-30 and 2083-03-32.
+	if year, ok := guessYear(text); ok {
+		if err := wrongCalendar(text, year); err != nil {
+			return Date{}, err
+		}
+	}
+	return Date{}, fmt.Errorf("%q isn't a date such as 2027-01-31", text)
 }
 
-func isRefusedYear(year int) bool {
-	return year < C.remit_first_accepted_year || year >= C.remit_first_refused_year
+// guessYear reads the number before the first hyphen. A year has at least four digits, so 08-01-2027
+// has none.
+func guessYear(text string) (year int, ok bool) {
+	_, err := fmt.Sscanf(text, "%d-", &year)
+	return year, err == nil && strings.Index(text, "-") >= 4
 }
 
-// wrongCalendar explains why a date in a refused year is refused.
-func wrongCalendar(date string, year int) error {
-	if year < C.remit_first_accepted_year {
+// wrongCalendar explains why the library refuses a date in this year. It returns nil for a year that
+// is accepted.
+func wrongCalendar[Written Date | string](date Written, year int) error {
+	switch {
+	case year < C.remit_first_accepted_year:
 		return fmt.Errorf("%q is refused: dates must be Gregorian and from %d on, and not in the Hijri calendar",
 			date, C.remit_first_accepted_year)
+	case year >= C.remit_first_refused_year:
+		return fmt.Errorf("%q is refused: dates must be Gregorian and before %d, and not in Bikram Sambat",
+			date, C.remit_first_refused_year)
 	}
-	return fmt.Errorf("%q is refused: dates must be Gregorian and before %d, and not in Bikram Sambat",
-		date, C.remit_first_refused_year)
+	return nil
 }
 
 func (d Date) String() string { return fmt.Sprintf("%04d-%02d-%02d", d.Year, d.Month, d.Day) }
@@ -89,12 +94,12 @@ func (c *call) schedule(s Schedule) C.remit_Schedule {
 }
 
 func (c *call) calendar(calendar Calendar) (lent C.remit_Calendar) {
-	lent.weekend.data, lent.weekend.size = lend(c, calendar.Weekend, c.weekday)
-	lent.holidays.data, lent.holidays.size = lend(c, calendar.Holidays, c.date)
+	lent.weekend.data, lent.weekend.size = lend(c, calendar.Weekend, cWeekday)
+	lent.holidays.data, lent.holidays.size = lend(c, calendar.Holidays, cDate)
 	return lent
 }
 
-var weekdays = map[time.Weekday]C.remit_Weekday{
+var weekdays = [...]C.remit_Weekday{
 	time.Monday:    C.remit_Weekday_monday,
 	time.Tuesday:   C.remit_Weekday_tuesday,
 	time.Wednesday: C.remit_Weekday_wednesday,
@@ -104,18 +109,23 @@ var weekdays = map[time.Weekday]C.remit_Weekday{
 	time.Sunday:    C.remit_Weekday_sunday,
 }
 
-func (c *call) weekday(day time.Weekday) C.remit_Weekday {
-	converted, ok := weekdays[day]
-	if !ok {
-		c.invalid = fmt.Errorf("%d isn't a valid Weekday", day)
+// checkWeekdays refuses a weekday that doesn't exist, since the library can't be given one. If there
+// are several, it gives the last.
+func (s Schedule) checkWeekdays() (last error) {
+	for _, weekend := range [][]time.Weekday{s.BusinessDays.Weekend, s.PickupDays.Weekend} {
+		for _, day := range weekend {
+			if day < time.Sunday || day > time.Saturday {
+				last = fmt.Errorf("%d isn't a valid Weekday", day)
+			}
+		}
 	}
-	return converted
+	return last
 }
 
-func (c *call) date(d Date) C.remit_Date {
-	if isRefusedYear(d.Year) {
-		c.reason = wrongCalendar(d.String(), d.Year)
-	}
+// cWeekday needs a day that has passed checkWeekdays.
+func cWeekday(day time.Weekday) C.remit_Weekday { return weekdays[day] }
+
+func cDate(d Date) C.remit_Date {
 	return C.remit_Date{year: C.int64_t(d.Year), month: C.int64_t(d.Month), day: C.int64_t(d.Day)}
 }
 

@@ -95,12 +95,9 @@ func (c *call) tariff(t Tariff) C.remit_Tariff {
 		max_amount:  C.int64_t(t.MaxAmount),
 		amount_step: C.int64_t(cmp.Or(t.AmountStep, 1)),
 		rate:        C.int64_t(t.Rate.units),
-		payout_step: C.int64_t(t.PayoutStep.units),
+		payout_step: C.int64_t(cmp.Or(t.PayoutStep.units, 1)), // Rounding to one paisa changes nothing.
 		pickup_fee:  C.int64_t(t.PickupFee.units),
 		trip_cost:   C.int64_t(t.TripCost.units),
-	}
-	if lent.payout_step == 0 {
-		lent.payout_step = 1 // Rounding to one paisa changes nothing.
 	}
 	if t.MaxPayout != nil {
 		lent.max_payout = C.remit_Decimal2OrNone{is_some: true, value: C.int64_t(t.MaxPayout.units)}

@@ -6,9 +6,10 @@
 // lemmas that their proofs cite use them.
 
 import time { Date }
+import ./calendar { Calendar, is_open_on }
 import ./money { Amount, Sum, TransferCount }
 import ./remit { Provider, Request, Transfer, compare, in_order }
-import ./schedule { Calendar, Timeline, earlier_transfers_arrive, is_open_on }
+import ./schedule { Timeline, earlier_transfers_arrive }
 import ./tariff { Receipt, Tariff, delivers, receipt, smallest_amount, work_forward }
 
 // Working any quote's transfers forward succeeds, and gives exactly the lines that were shown.

@@ -3,10 +3,10 @@
 must not panic
 
 import time { Date }
+import ./calendar { SuppliedDate, counts_keep_order }
 import ./money { Amount, Rupees, Sum, TransferCount }
 import ./schedule {
-  Schedule, SuppliedDate, Timeline, counts_keep_order, dates_are_fixed, is_collected, is_processed,
-  keeps_to, timelines,
+  Schedule, Timeline, dates_are_fixed, is_collected, is_processed, keeps_to, timelines,
 }
 import ./tariff {
   Breakdown, Receipt, Tariff, adds_up, delivers, follows, is_sum, receipt, smallest_amount,

@@ -1,5 +1,6 @@
+import ./calendar { Calendar }
 import ./money { Fee, Rate }
-import ./schedule { Calendar, TransfersPerDay }
+import ./schedule { TransfersPerDay }
 import ./tariff { FeeBand }
 
 fn january(day: time.Day) -> Date { Date { year: 2027, month: 1, day } }

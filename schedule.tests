@@ -1,3 +1,5 @@
+import ./calendar { Weekday }
+
 // 2027-01-07 is a Thursday.
 fn january(day: time.Day) -> Date { Date { year: 2027, month: 1, day } }
 

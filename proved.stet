@@ -8,7 +8,7 @@
 import time { Date }
 import ./calendar { Calendar, is_open_on }
 import ./money { Amount, Sum, TransferCount }
-import ./remit { Provider, Request, Transfer, compare, in_order }
+import ./remit { Provider, Request, Transfer, compare, transfers_are_in_date_order }
 import ./schedule { Timeline, earlier_transfers_arrive }
 import ./tariff { Receipt, Tariff, delivers, receipt, smallest_amount, work_forward }
 
@@ -128,7 +128,7 @@ pub proof fn no_transfer_is_turned_away(request: Request, providers: [Provider])
       }
     }
   } by {
-    in_order(quote, providers[quote.provider], request, ahead, behind)
+    transfers_are_in_date_order(quote, providers[quote.provider], request, ahead, behind)
   }
 }
 
@@ -225,7 +225,13 @@ pub proof fn dates_can_be_trusted(request: Request, providers: [Provider]) {
       and not is_closed(schedule.business_days, quote.timeline.ready)
       and not is_closed(schedule.pickup_days, quote.timeline.collected)
   } by {
-    in_order(quote, providers[quote.provider], request, 0, quote.transfers.size - 1)
+    transfers_are_in_date_order(
+      quote,
+      providers[quote.provider],
+      request,
+      0,
+      quote.transfers.size - 1,
+    )
   }
 
   // No step comes before the one that it waits for, or takes fewer days than the schedule gives.
@@ -237,7 +243,13 @@ pub proof fn dates_can_be_trusted(request: Request, providers: [Provider]) {
       and dates.ready <= dates.collected
       and dates.collected.day_number() + schedule.trip_days <= dates.arrives.day_number()
   } by {
-    in_order(quote, providers[quote.provider], request, 0, quote.transfers.size - 1)
+    transfers_are_in_date_order(
+      quote,
+      providers[quote.provider],
+      request,
+      0,
+      quote.transfers.size - 1,
+    )
   }
 
   claim every quote in compare(request, providers).quotes {
@@ -260,7 +272,7 @@ pub proof fn no_transfer_is_left_behind(request: Request, providers: [Provider])
     provider = providers[quote.provider]
     open_is_not_closed(provider.schedule.business_days, transfer.accepted)
     open_is_not_closed(provider.schedule.business_days, transfer.ready)
-    in_order(quote, provider, request, at, quote.transfers.size - 1)
+    transfers_are_in_date_order(quote, provider, request, at, quote.transfers.size - 1)
   }
 }
 

@@ -2,6 +2,8 @@
 
 must not panic
 
+part proofs/remit
+
 import time { Date }
 import ./calendar { SuppliedDate, counts_keep_order }
 import ./money { Amount, Rupees, Sum, TransferCount }
@@ -67,49 +69,23 @@ spec fn lateness(dates: Timeline, due: Date) -> Int {
 spec fn is_right(quote: Quote, request: Request, provider: Provider) -> Bool {
   count = quote.transfers.size
   if not allows(request, provider, count) { return false }
-  first = quote.transfers[0]
-  last = quote.transfers[count - 1]
+  first_transfer = quote.transfers[0]
+  last_transfer = quote.transfers[count - 1]
   quote.breakdown.delivered >= request.need
-    and follows(first.receipt, provider.tariff)
-    and adds_up(first.receipt)
-    and is_sum(quote.breakdown, first.receipt, count, provider.tariff)
+    and follows(first_transfer.receipt, provider.tariff)
+    and adds_up(first_transfer.receipt)
+    and is_sum(quote.breakdown, first_transfer.receipt, count, provider.tariff)
     and quote.surplus.units == quote.breakdown.delivered.units - request.need.units
-    and quote.timeline.accepted == first.accepted
-    and quote.timeline.ready == last.ready
+    and quote.timeline.accepted == first_transfer.accepted
+    and quote.timeline.ready == last_transfer.ready
     and is_collected(quote.timeline, provider.schedule, request.sent)
     and quote.days_late == lateness(quote.timeline, request.due)
-    and every earlier, transfer in quote.transfers {
-      transfer.receipt == first.receipt
+    and every transfers_ahead, transfer in quote.transfers {
+      transfer.receipt == first_transfer.receipt
         and is_processed(
-          transfer.accepted, transfer.ready, provider.schedule, request.sent, earlier,
+          transfer.accepted, transfer.ready, provider.schedule, request.sent, transfers_ahead,
         )
     }
-}
-
-// A transfer is never accepted or ready before one that is listed ahead of it.
-pub proof fn in_order(
-  quote: Quote,
-  provider: Provider,
-  request: Request,
-  ahead: Size,
-  behind: Size,
-) {
-  require is_right(quote, request, provider), ahead <= behind < quote.transfers.size
-
-  spec a = quote.transfers[ahead]
-  spec b = quote.transfers[behind]
-  claim a.accepted <= b.accepted and a.ready <= b.ready
-
-  office = provider.schedule.business_days
-  sent = request.sent.day_number()
-  counts_keep_order(office, sent, a.accepted.day_number(), sent, b.accepted.day_number())
-  counts_keep_order(
-    office,
-    a.accepted.day_number(),
-    a.ready.day_number(),
-    b.accepted.day_number(),
-    b.ready.day_number(),
-  )
 }
 
 // No allowed split that delivers the need would rank above the quote. One that ties on these three
@@ -137,7 +113,8 @@ spec fn can_deliver(count: Int, request: Request, provider: Provider) -> Bool {
     and any amount: Int { delivers(provider.tariff, amount, count, request.need.units) }
 }
 
-spec fn is_true(reason: Reason, request: Request, provider: Provider) -> Bool {
+// The provider really has no quote, and this is why.
+spec fn is_true_reason(reason: Reason, request: Request, provider: Provider) -> Bool {
   match reason {
     :beyond_limits => every count: Int { not can_deliver(count, request, provider) }
     :never_arrives => (any count: Int { can_deliver(count, request, provider) })
@@ -160,33 +137,35 @@ fn best_quote(request: Request, provider: Provider, position: Size) -> Quote fai
       and is_best(result, request, provider)
   }
 
-  claim if fails :beyond_limits { is_true(:beyond_limits, request, provider) }
-  claim if fails :never_arrives { is_true(:never_arrives, request, provider) }
+  claim if fails :beyond_limits { is_true_reason(:beyond_limits, request, provider) }
+  claim if fails :never_arrives { is_true_reason(:never_arrives, request, provider) }
 
   most = if provider.schedule.transfers_per_day is none { 1 } else { request.max_transfers }
-  amounts = List.filled_by(most, last => smallest_amount(provider.tariff, request.need, last + 1))
+
+  // In both lists, the item for a count of transfers is at `count - 1`.
+  amounts = List.filled_by(most, at => smallest_amount(provider.tariff, request.need, at + 1))
   if amounts.all(amount => amount is none) { fail :beyond_limits }
 
   dates = timelines(provider.schedule, request.sent, most)
   var best: Quote? = none
-  for last in 0..dates.size {
+  for count in 1..dates.size + 1 {
     // The best so far is a true quote, and no count that has been tried beats it.
     invariant if best is some(quote) {
       quote.provider == position and is_right(quote, request, provider)
     }
 
-    invariant every count in 1..last + 1 {
+    invariant every tried in 1..count {
       if best is some(quote) {
-        is_unbeaten_by(count, quote, request, provider)
+        is_unbeaten_by(tried, quote, request, provider)
       } else {
-        not can_deliver(count, request, provider)
+        not can_deliver(tried, request, provider)
       }
     }
 
-    amount = amounts[last] else continue
-    quote = make_quote(request, provider, position, amount, dates[..last + 1])
-    prove is_unbeaten_by(last + 1, quote, request, provider) by {
-      dates_are_fixed(provider.schedule, request.sent, dates[last], last)
+    amount = amounts[count - 1] else continue
+    quote = make_quote(request, provider, position, amount, dates[..count])
+    prove is_unbeaten_by(count, quote, request, provider) by {
+      dates_are_fixed(provider.schedule, request.sent, dates[count - 1], count - 1)
     }
 
     if best is some(other) and not ranks_above(quote, other) { continue }
@@ -206,8 +185,8 @@ fn make_quote(
 ) -> Quote {
   proved require allows(request, provider, dates.size)
   proved require delivers(provider.tariff, amount, dates.size, request.need.units)
-  proved require every earlier, each in dates {
-    keeps_to(each, provider.schedule, request.sent, earlier)
+  proved require every transfers_ahead, each in dates {
+    keeps_to(each, provider.schedule, request.sent, transfers_ahead)
   }
 
   claim result.provider == position and is_right(result, request, provider)
@@ -219,7 +198,7 @@ fn make_quote(
     panic("these deliver the need")
   }
 
-  last = dates[dates.size - 1]
+  last_timeline = dates[dates.size - 1]
   Quote {
     provider: position,
     transfers: dates.map(each => Transfer {
@@ -229,8 +208,8 @@ fn make_quote(
     }),
     breakdown,
     surplus: breakdown.delivered - request.need,
-    timeline: Timeline { ..last, accepted: dates[0].accepted },
-    days_late: max(time.days_between(request.due, last.arrives), 0),
+    timeline: Timeline { ..last_timeline, accepted: dates[0].accepted },
+    days_late: max(time.days_between(request.due, last_timeline.arrives), 0),
   }
 }
 
@@ -269,7 +248,7 @@ export fn compare(request: Request, providers: [Provider]) -> Comparison {
 
   claim every left_out in result.unavailable {
     left_out.provider < providers.size
-      and is_true(left_out.reason, request, providers[left_out.provider])
+      and is_true_reason(left_out.reason, request, providers[left_out.provider])
   }
 
   claim every position in 0..providers.size {
@@ -304,9 +283,9 @@ export fn compare(request: Request, providers: [Provider]) -> Comparison {
     }
 
     // The sort is stable, so quotes that tie stay in this order.
-    invariant every later in 0..quotes.size {
-      quotes[later].provider < position
-        and every earlier in 0..later { quotes[earlier].provider < quotes[later].provider }
+    invariant every below in 0..quotes.size {
+      quotes[below].provider < position
+        and every above in 0..below { quotes[above].provider < quotes[below].provider }
     }
 
     quote = best_quote(request, provider, position) catch reason {

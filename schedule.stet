@@ -32,24 +32,24 @@ pub data Timeline { accepted: Date, ready: Date, collected: Date, arrives: Date 
 // stops short at the first that wouldn't arrive by the year 9999.
 pub fn timelines(schedule: Schedule, sent: Date, count: TransferCount) -> List<Timeline> {
   claim result.size <= count
-  claim every earlier, dates in result { keeps_to(dates, schedule, sent, earlier) }
-  claim every earlier in result.size..count {
-    every dates: Timeline { not keeps_to(dates, schedule, sent, earlier) }
+  claim every transfers_ahead, dates in result { keeps_to(dates, schedule, sent, transfers_ahead) }
+  claim every transfers_ahead in result.size..count {
+    every dates: Timeline { not keeps_to(dates, schedule, sent, transfers_ahead) }
   } by {
-    if keeps_to(dates, schedule, sent, earlier) {
-      earlier_transfers_arrive(schedule, sent, dates, earlier, result.size)
+    if keeps_to(dates, schedule, sent, transfers_ahead) {
+      earlier_transfers_arrive(schedule, sent, dates, transfers_ahead, result.size)
     }
   }
 
   first = first_timeline(schedule, sent) else return []
   var all: List<Timeline> = [first]
-  for earlier in 1..count {
-    invariant all.size == earlier
+  for transfers_ahead in 1..count {
+    invariant all.size == transfers_ahead
 
     // Each timeline so far is right for a transfer with that many ahead of it.
     invariant every at, dates in all { keeps_to(dates, schedule, sent, at) }
 
-    next = next_timeline(schedule, sent, all[earlier - 1], earlier) else return all
+    next = next_timeline(schedule, sent, all[transfers_ahead - 1], transfers_ahead) else return all
     all.push(next)
   }
 
@@ -67,24 +67,24 @@ fn first_timeline(schedule: Schedule, sent: Date) -> Timeline? {
   collect(schedule, sent, accepted, ready)
 }
 
-// Follows the transfer that has `earlier` others before it, the last of which is `previous`.
+// Follows a transfer that has others ahead of it, the last of which is `previous`.
 fn next_timeline(
   schedule: Schedule,
   sent: Date,
   previous: Timeline,
-  earlier: TransferCount,
+  transfers_ahead: TransferCount,
 ) -> Timeline? {
-  proved require keeps_to(previous, schedule, sent, earlier - 1)
-  claim if result is some(dates) { keeps_to(dates, schedule, sent, earlier) }
+  proved require keeps_to(previous, schedule, sent, transfers_ahead - 1)
+  claim if result is some(dates) { keeps_to(dates, schedule, sent, transfers_ahead) }
   claim if result is none {
-    every dates: Timeline { not keeps_to(dates, schedule, sent, earlier) }
+    every dates: Timeline { not keeps_to(dates, schedule, sent, transfers_ahead) }
   }
 
-  if earlier % (schedule.transfers_per_day else 1) != 0 { return previous }
+  if transfers_ahead % (schedule.transfers_per_day else 1) != 0 { return previous }
 
   // That day is full, so both steps move on by one business day. Counting the processing days again
   // would give the same answer, but there can be millions of them.
-  proof both_steps_move_on(schedule, sent, previous, earlier)
+  proof both_steps_move_on(schedule, sent, previous, transfers_ahead)
   accepted = try schedule.business_days.open_day(previous.accepted.day_number(), skipped: 1)
   ready = try schedule.business_days.open_day(previous.ready.day_number(), skipped: 1)
   collect(schedule, sent, accepted, ready)
@@ -107,23 +107,28 @@ fn collect(schedule: Schedule, sent: Date, accepted: DayNumber, ready: DayNumber
 
 // The terms that the claims above are written in.
 
-// Each step is on the first day that the schedule allows it, if `earlier` transfers go first.
-pub spec fn keeps_to(dates: Timeline, schedule: Schedule, sent: Date, earlier: Int) -> Bool {
-  is_processed(dates.accepted, dates.ready, schedule, sent, earlier)
+// Each step is on the first day that the schedule allows it, with that many transfers ahead.
+pub spec fn keeps_to(
+  dates: Timeline,
+  schedule: Schedule,
+  sent: Date,
+  transfers_ahead: Int,
+) -> Bool {
+  is_processed(dates.accepted, dates.ready, schedule, sent, transfers_ahead)
     and is_collected(dates, schedule, sent)
 }
 
-// The provider accepts a transfer once the `earlier` ones have filled as many business days as they
+// The provider accepts a transfer once those ahead of it have filled as many business days as they
 // can, and has it ready its processing days after that.
 pub spec fn is_processed(
   accepted: Date,
   ready: Date,
   schedule: Schedule,
   sent: Date,
-  earlier: Int,
+  transfers_ahead: Int,
 ) -> Bool {
   office = schedule.business_days
-  filled = earlier / (schedule.transfers_per_day else 1)
+  filled = transfers_ahead / (schedule.transfers_per_day else 1)
   is_open_day_after(office, sent.day_number(), filled, accepted.day_number())
     and is_open_day_after(
       office,

@@ -3,13 +3,13 @@
 part of calendar
 
 // No two open days have the same count before them, so a count picks out one day.
-proof fn open_days_grow(calendar: Calendar, from: Int, day: Int, later: Int) {
-  decreases max(later - day, 0)
-  claim if from <= day < later and is_open_on(calendar, day) {
-    open_days(calendar, from, day) < open_days(calendar, from, later)
+proof fn open_days_grow(calendar: Calendar, from: Int, day: Int, later_day: Int) {
+  decreases max(later_day - day, 0)
+  claim if from <= day < later_day and is_open_on(calendar, day) {
+    open_days(calendar, from, day) < open_days(calendar, from, later_day)
   }
 
-  if day < later { open_days_grow(calendar, from, day, later - 1) }
+  if day < later_day { open_days_grow(calendar, from, day, later_day - 1) }
 }
 
 // Counting on from an open day is the same as counting further from the start.
@@ -46,10 +46,10 @@ pub proof fn shorter_searches_end_sooner(
   calendar: Calendar,
   from: DayNumber,
   skipped: Size,
-  later: Int,
+  later_from: Int,
   more: Int,
   day: DayNumber,
 ) {
-  require from <= later, skipped <= more, is_open_day_after(calendar, later, more, day)
+  require from <= later_from, skipped <= more, is_open_day_after(calendar, later_from, more, day)
   claim calendar.open_day(from, skipped) is some(found) and found <= day
 }

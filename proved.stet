@@ -5,6 +5,8 @@
 // modules' claims are written in, so that a slip in one of those can't hide here too. Only the
 // lemmas that their proofs cite use them.
 
+part proofs/proved
+
 import time { Date }
 import ./calendar { Calendar, is_open_on }
 import ./money { Amount, Sum, TransferCount }
@@ -12,26 +14,24 @@ import ./remit { Provider, Request, Transfer, compare, transfers_are_in_date_ord
 import ./schedule { Timeline, earlier_transfers_arrive }
 import ./tariff { Receipt, Tariff, delivers, receipt, smallest_amount, work_forward }
 
-// Working any quote's transfers forward succeeds, and gives exactly the lines that were shown.
-pub fn quotes_work_forward(request: Request, providers: [Provider]) -> Bool {
-  claim never panics
-  claim succeeds and result
+// ---- SPEC.md's three rules ----
 
-  for quote in compare(request, providers).quotes {
-    again = work_forward(
-      providers[quote.provider].tariff,
-      quote.transfers[0].receipt.amount,
-      quote.transfers.size,
-    )
-    if again != quote.breakdown { return false }
-    for transfer in quote.transfers {
-      if receipt(providers[quote.provider].tariff, transfer.receipt.amount) != transfer.receipt {
-        return false
-      }
-    }
+// 1. Each quote is the smallest whole amount that delivers at least the requested rupees through
+// that provider. The first of these two says that it's enough, and the second that no less is.
+
+// Adding up the listed transfers by hand gives the quote's total, and leaves the family with
+// enough.
+pub proof fn a_split_is_never_short(request: Request, providers: [Provider]) {
+  claim every quote in compare(request, providers).quotes {
+    tariff = providers[quote.provider].tariff
+    cash = quote.transfers.sum(transfer => transfer.receipt.payout.units)
+    costs = quote.transfers.size * tariff.pickup_fee.units + tariff.trip_cost.units
+    quote.transfers.sum(transfer => transfer.receipt.amount) == quote.breakdown.amount
+      and cash - costs == quote.breakdown.delivered.units
+      and cash - costs >= request.need.units
+  } by {
+    equal_transfers_add_up(quote.transfers, quote.transfers[0].receipt)
   }
-
-  true
 }
 
 // A worker who tries amounts for himself never finds that he was overcharged, or wrongly turned
@@ -73,29 +73,47 @@ pub proof fn no_better_amount_is_missed(
   }
 }
 
-// Adding up the listed transfers by hand gives the quote's total, and leaves the family with
-// enough.
-pub proof fn a_split_is_never_short(request: Request, providers: [Provider]) {
-  claim every quote in compare(request, providers).quotes {
-    tariff = providers[quote.provider].tariff
-    cash = quote.transfers.sum(transfer => transfer.receipt.payout.units)
-    costs = quote.transfers.size * tariff.pickup_fee.units + tariff.trip_cost.units
-    quote.transfers.sum(transfer => transfer.receipt.amount) == quote.breakdown.amount
-      and cash - costs == quote.breakdown.delivered.units
-      and cash - costs >= request.need.units
-  } by {
-    equal_transfers_add_up(quote.transfers, quote.transfers[0].receipt)
+// 2. Working a quote forward gives exactly the payout shown.
+
+// Working any quote's transfers forward succeeds, and gives exactly the lines that were shown.
+pub fn quotes_work_forward(request: Request, providers: [Provider]) -> Bool {
+  claim never panics
+  claim succeeds and result
+
+  for quote in compare(request, providers).quotes {
+    again = work_forward(
+      providers[quote.provider].tariff,
+      quote.transfers[0].receipt.amount,
+      quote.transfers.size,
+    )
+    if again != quote.breakdown { return false }
+    for transfer in quote.transfers {
+      if receipt(providers[quote.provider].tariff, transfer.receipt.amount) != transfer.receipt {
+        return false
+      }
+    }
+  }
+
+  true
+}
+
+// 3. An option that arrives late never ranks above one that arrives in time.
+
+// Whatever is above a quote that is in time is in time too, and is no dearer. `compare` claims the
+// whole order, which covers this, but this is in the brief's own words.
+pub proof fn late_never_ranks_above_in_time(request: Request, providers: [Provider]) {
+  spec quotes = compare(request, providers).quotes
+  claim every below in 0..quotes.size {
+    every above in 0..below {
+      if quotes[below].timeline.arrives <= request.due {
+        quotes[above].timeline.arrives <= request.due
+          and quotes[above].breakdown.amount <= quotes[below].breakdown.amount
+      }
+    }
   }
 }
 
-proof fn equal_transfers_add_up(transfers: [Transfer], one: Receipt) {
-  require every transfer in transfers { transfer.receipt == one }
-  claim transfers.sum(transfer => transfer.receipt.amount) == transfers.size * one.amount
-  claim transfers.sum(transfer => transfer.receipt.payout.units)
-    == transfers.size * one.payout.units
-
-  if transfers.size > 0 { equal_transfers_add_up(transfers[..transfers.size - 1], one) }
-}
+// ---- Money ----
 
 // The worker is never turned away at the counter, or asked to make more transfers than he allowed.
 pub proof fn no_transfer_is_turned_away(request: Request, providers: [Provider]) {
@@ -132,6 +150,31 @@ pub proof fn no_transfer_is_turned_away(request: Request, providers: [Provider])
   }
 }
 
+// The family is never promised rupees that the provider won't pay, and never loses more to a
+// rounding than it has to.
+pub proof fn rounding_is_fair(tariff: Tariff, amount: Amount) {
+  // The percentage fee is never under its exact value, and is less than a dirham over.
+  claim if receipt(tariff, amount) returns lines {
+    every band in tariff.bands {
+      if band.from <= amount <= band.to {
+        lines.flat_fee == band.flat
+          and 0 <= lines.percent_fee.units * 100 - amount * band.percent.units < 100
+      }
+    }
+  }
+
+  // The payout is whole steps. The riyals left after the fees buy it, but not one step more.
+  claim if receipt(tariff, amount) returns lines {
+    dirhams = amount * 100 - lines.flat_fee.units - lines.percent_fee.units
+    step = tariff.payout_step.units
+    lines.payout.units % step == 0
+      and lines.payout.units * 1_000_000 <= dirhams * tariff.rate.units
+      and dirhams * tariff.rate.units < (lines.payout.units + step) * 1_000_000
+  }
+}
+
+// ---- Steps ----
+
 // A step takes nothing from the worker. An amount that is a multiple of it has the lines that it
 // would have with no step.
 pub proof fn a_step_costs_nothing(tariff: Tariff, amount: Amount, count: TransferCount) {
@@ -164,58 +207,7 @@ pub proof fn the_next_multiple_is_used(
   }
 }
 
-proof fn only_multiples_deliver(tariff: Tariff, amount: Int, count: Int, need: Sum) {
-  spec stepless = Tariff { ..tariff, amount_step: 1 }
-  claim delivers(tariff, amount, count, need.units)
-    == (amount % tariff.amount_step == 0 and delivers(stepless, amount, count, need.units))
-}
-
-proof fn multiples_are_a_step_apart(low: Int, high: Int, step: Int) {
-  require step > 0
-  claim if low % step == 0 and high % step == 0 and low < high { low + step <= high }
-}
-
-// The family is never promised rupees that the provider won't pay, and never loses more to a
-// rounding than it has to.
-pub proof fn rounding_is_fair(tariff: Tariff, amount: Amount) {
-  // The percentage fee is never under its exact value, and is less than a dirham over.
-  claim if receipt(tariff, amount) returns lines {
-    every band in tariff.bands {
-      if band.from <= amount <= band.to {
-        lines.flat_fee == band.flat
-          and 0 <= lines.percent_fee.units * 100 - amount * band.percent.units < 100
-      }
-    }
-  }
-
-  // The payout is whole steps. The riyals left after the fees buy it, but not one step more.
-  claim if receipt(tariff, amount) returns lines {
-    dirhams = amount * 100 - lines.flat_fee.units - lines.percent_fee.units
-    step = tariff.payout_step.units
-    lines.payout.units % step == 0
-      and lines.payout.units * 1_000_000 <= dirhams * tariff.rate.units
-      and dirhams * tariff.rate.units < (lines.payout.units + step) * 1_000_000
-  }
-}
-
-// This names each weekday's number again, since the code and `is_open_on` share Weekday's table.
-spec fn is_closed(calendar: Calendar, date: Date) -> Bool {
-  calendar.holidays.any(holiday => holiday == date) or any day in calendar.weekend {
-    date.weekday() == match day {
-      :monday => 1
-      :tuesday => 2
-      :wednesday => 3
-      :thursday => 4
-      :friday => 5
-      :saturday => 6
-      :sunday => 7
-    }
-  }
-}
-
-proof fn open_is_not_closed(calendar: Calendar, date: Date) {
-  claim is_open_on(calendar, date.day_number()) != is_closed(calendar, date)
-}
+// ---- Dates ----
 
 // Nobody is sent to an office that is closed, or told that money is in time when it isn't.
 pub proof fn dates_can_be_trusted(request: Request, providers: [Provider]) {
@@ -294,5 +286,20 @@ pub proof fn no_quote_is_from_another_calendar(request: Request, providers: [Pro
       and 2000 <= request.due.year < 2070
       and (every holiday in schedule.business_days.holidays { 2000 <= holiday.year < 2070 })
       and every holiday in schedule.pickup_days.holidays { 2000 <= holiday.year < 2070 }
+  }
+}
+
+// This names each weekday's number again, since the code and `is_open_on` share Weekday's table.
+spec fn is_closed(calendar: Calendar, date: Date) -> Bool {
+  calendar.holidays.any(holiday => holiday == date) or any day in calendar.weekend {
+    date.weekday() == match day {
+      :monday => 1
+      :tuesday => 2
+      :wednesday => 3
+      :thursday => 4
+      :friday => 5
+      :saturday => 6
+      :sunday => 7
+    }
   }
 }

@@ -257,16 +257,6 @@ export fn compare(request: Request, providers: [Provider]) -> Comparison {
       == 1
   }
 
-  // A late option is never above one that is in time, and nor is a dearer one.
-  claim every below in 0..result.quotes.size {
-    every above in 0..below {
-      if result.quotes[below].timeline.arrives <= request.due {
-        result.quotes[above].timeline.arrives <= request.due
-          and result.quotes[above].breakdown.amount <= result.quotes[below].breakdown.amount
-      }
-    }
-  }
-
   // No two quotes have the same rank, so this leaves only one order.
   claim every below in 0..result.quotes.size {
     every above in 0..below {

@@ -209,61 +209,51 @@ pub proof fn the_next_multiple_is_used(
 
 // ---- Dates ----
 
-// Nobody is sent to an office that is closed, or told that money is in time when it isn't.
-pub proof fn dates_can_be_trusted(request: Request, providers: [Provider]) {
+// The dates shown for a whole quote are those of its first and last transfers, so the next two
+// promises hold for them too.
+pub proof fn a_quote_spans_its_transfers(request: Request, providers: [Provider]) {
   claim every quote in compare(request, providers).quotes {
-    schedule = providers[quote.provider].schedule
-    not is_closed(schedule.business_days, quote.timeline.accepted)
-      and not is_closed(schedule.business_days, quote.timeline.ready)
-      and not is_closed(schedule.pickup_days, quote.timeline.collected)
-  } by {
-    transfers_are_in_date_order(
-      quote,
-      providers[quote.provider],
-      request,
-      0,
-      quote.transfers.size - 1,
-    )
-  }
-
-  // No step comes before the one that it waits for, or takes fewer days than the schedule gives.
-  claim every quote in compare(request, providers).quotes {
-    schedule = providers[quote.provider].schedule
-    dates = quote.timeline
-    request.sent <= dates.accepted
-      and dates.accepted.day_number() + schedule.processing_days <= dates.ready.day_number()
-      and dates.ready <= dates.collected
-      and dates.collected.day_number() + schedule.trip_days <= dates.arrives.day_number()
-  } by {
-    transfers_are_in_date_order(
-      quote,
-      providers[quote.provider],
-      request,
-      0,
-      quote.transfers.size - 1,
-    )
+    quote.timeline.accepted == quote.transfers[0].accepted
+      and quote.timeline.ready == quote.transfers[quote.transfers.size - 1].ready
   }
 
   claim every quote in compare(request, providers).quotes {
-    (quote.days_late == 0) == (quote.timeline.arrives <= request.due)
+    every at, transfer in quote.transfers { quote.timeline.accepted <= transfer.accepted }
+  } by {
+    transfers_are_in_date_order(quote, providers[quote.provider], request, 0, at)
   }
 }
 
-// Each transfer is handed over while the provider is open, and is there when the family comes.
+// Money is never accepted, ready or collected on a day when that office is closed.
+pub proof fn nobody_is_sent_to_a_closed_office(request: Request, providers: [Provider]) {
+  claim every quote in compare(request, providers).quotes {
+    every transfer in quote.transfers {
+      office = providers[quote.provider].schedule.business_days
+      not is_closed(office, transfer.accepted) and not is_closed(office, transfer.ready)
+    }
+  } by {
+    office = providers[quote.provider].schedule.business_days
+    open_is_not_closed(office, transfer.accepted)
+    open_is_not_closed(office, transfer.ready)
+  }
+
+  claim every quote in compare(request, providers).quotes {
+    not is_closed(providers[quote.provider].schedule.pickup_days, quote.timeline.collected)
+  }
+}
+
+// Each transfer is handed over on or after the day of sending, has its processing days, and is
+// there when the family comes.
 pub proof fn no_transfer_is_left_behind(request: Request, providers: [Provider]) {
   claim every quote in compare(request, providers).quotes {
     every at, transfer in quote.transfers {
-      schedule = providers[quote.provider].schedule
-      not is_closed(schedule.business_days, transfer.accepted)
-        and not is_closed(schedule.business_days, transfer.ready)
-        and request.sent <= transfer.accepted
-        and transfer.accepted.day_number() + schedule.processing_days <= transfer.ready.day_number()
+      processing_days = providers[quote.provider].schedule.processing_days
+      request.sent <= transfer.accepted
+        and transfer.accepted.day_number() + processing_days <= transfer.ready.day_number()
         and transfer.ready <= quote.timeline.collected
     }
   } by {
     provider = providers[quote.provider]
-    open_is_not_closed(provider.schedule.business_days, transfer.accepted)
-    open_is_not_closed(provider.schedule.business_days, transfer.ready)
     transfers_are_in_date_order(quote, provider, request, at, quote.transfers.size - 1)
   }
 }
@@ -274,6 +264,13 @@ pub proof fn the_family_can_make_the_trip(request: Request, providers: [Provider
     trip_days = providers[quote.provider].schedule.trip_days
     quote.timeline.collected.day_number() - request.sent.day_number() >= trip_days
       and quote.timeline.arrives.day_number() - quote.timeline.collected.day_number() == trip_days
+  }
+}
+
+// Nobody is told that money is in time when it isn't, or late when it isn't.
+pub proof fn in_time_means_by_the_due_date(request: Request, providers: [Provider]) {
+  claim every quote in compare(request, providers).quotes {
+    (quote.days_late == 0) == (quote.timeline.arrives <= request.due)
   }
 }
 

@@ -1,7 +1,6 @@
 package main
 
 import (
-	"errors"
 	"fmt"
 	"math/rand/v2"
 	"os"
@@ -12,6 +11,17 @@ import (
 	"time"
 )
 
+const sample = "../../providers.json"
+
+func contentsOf(t *testing.T, path string) string {
+	t.Helper()
+	text, err := os.ReadFile(path)
+	if err != nil {
+		t.Fatal(err)
+	}
+	return string(text)
+}
+
 func fileOf(t *testing.T, providers string) string {
 	path := filepath.Join(t.TempDir(), "providers.json")
 	if err := os.WriteFile(path, []byte(providers), 0o600); err != nil {
@@ -20,26 +30,40 @@ func fileOf(t *testing.T, providers string) string {
 	return path
 }
 
-func TestTheCheapestOptionIsLastBecauseItIsLate(t *testing.T) {
-	want, err := os.ReadFile("testdata/school_fees.txt")
-	if err != nil {
-		t.Fatal(err)
-	}
+// pageFor returns what is printed for arguments that have to be accepted.
+func pageFor(t *testing.T, args ...string) string {
+	t.Helper()
 	var out strings.Builder
-	err = run([]string{"../../providers.json", "50000", "2027-01-07", "2027-01-10"}, &out)
-	if err != nil || out.String() != string(want) {
-		t.Errorf("got %v and\n%s", err, &out)
+	if err := run(args, &out); err != nil {
+		t.Fatalf("%q: got %v", args, err)
+	}
+	return out.String()
+}
+
+func expectPage(t *testing.T, want string, args ...string) {
+	t.Helper()
+	if got := pageFor(t, args...); got != want {
+		t.Errorf("%q: got\n%s", args, got)
 	}
 }
 
-func TestAQuoteWithAStepIsPrintedInTheSameForm(t *testing.T) {
-	sample, sampleErr := os.ReadFile("../../providers.json")
-	plain, plainErr := os.ReadFile("testdata/school_fees.txt")
-	if err := errors.Join(sampleErr, plainErr); err != nil {
-		t.Fatal(err)
+// expectRefusal checks that nothing is printed, and that the error gives this reason.
+func expectRefusal(t *testing.T, reason string, args ...string) {
+	t.Helper()
+	var out strings.Builder
+	if err := run(args, &out); err == nil || !strings.Contains(err.Error(), reason) || out.Len() > 0 {
+		t.Errorf("%q: got %v and %q, want %s", args, err, &out, reason)
 	}
-	providers := strings.Replace(string(sample), `"MinAmount": 20,`, `"MinAmount": 20, "AmountStep": 10,`, 1)
-	_, others, _ := strings.Cut(string(plain), "\n2. ")
+}
+
+func TestTheCheapestOptionIsLastBecauseItIsLate(t *testing.T) {
+	want := contentsOf(t, "testdata/school_fees.txt")
+	expectPage(t, want, sample, "50000", "2027-01-07", "2027-01-10")
+}
+
+func TestAQuoteWithAStepIsPrintedInTheSameForm(t *testing.T) {
+	providers := strings.Replace(contentsOf(t, sample), `"MinAmount": 20,`, `"MinAmount": 20, "AmountStep": 10,`, 1)
+	_, others, _ := strings.Cut(contentsOf(t, "testdata/school_fees.txt"), "\n2. ")
 	want := `NPR 50000.00 by 2027-01-10, sent on 2027-01-07
 
 1. Himal Express, cash in the village
@@ -50,11 +74,7 @@ func TestAQuoteWithAStepIsPrintedInTheSameForm(t *testing.T) {
    Accepted 2027-01-07, ready 2027-01-09, collected 2027-01-10
 
 2. ` + others
-	var out strings.Builder
-	err := run([]string{fileOf(t, providers), "50000", "2027-01-07", "2027-01-10"}, &out)
-	if err != nil || out.String() != want {
-		t.Errorf("got %v and\n%s", err, &out)
-	}
+	expectPage(t, want, fileOf(t, providers), "50000", "2027-01-07", "2027-01-10")
 }
 
 // No two of this provider's figures or dates are the same, so none can be printed in another's place.
@@ -92,11 +112,7 @@ No quote from No bands: no amount within its limits delivers enough
 
 No quote from Too far: the money wouldn't arrive by the year 9999
 `
-	var out strings.Builder
-	err := run([]string{fileOf(t, providers), "49875.5", "2027-01-08", "2027-01-15"}, &out)
-	if err != nil || out.String() != want {
-		t.Errorf("got %v and\n%s", err, &out)
-	}
+	expectPage(t, want, fileOf(t, providers), "49875.5", "2027-01-08", "2027-01-15")
 }
 
 func TestEachFigureOfASplitIsPrintedInItsOwnPlace(t *testing.T) {
@@ -117,23 +133,18 @@ func TestEachFigureOfASplitIsPrintedInItsOwnPlace(t *testing.T) {
    Collect them together on 2027-01-14
    This assumes that the rate is still 36.542500 on 2027-01-12. Check it before you pay.
 `
-	var out strings.Builder
-	err := run([]string{fileOf(t, "["+daily+"]"), "185045.5", "2027-01-08", "2027-01-15", "2"}, &out)
-	if err != nil || out.String() != want {
-		t.Errorf("got %v and\n%s", err, &out)
-	}
+	expectPage(t, want, fileOf(t, "["+daily+"]"), "185045.5", "2027-01-08", "2027-01-15", "2")
 }
 
 func TestATransferThatWaitsForTheProviderToOpenEndsWithAWarning(t *testing.T) {
-	var out strings.Builder
-	err := run([]string{"../../providers.json", "50000", "2027-01-08", "2027-01-10"}, &out)
+	page := pageFor(t, sample, "50000", "2027-01-08", "2027-01-10")
 	for _, ending := range []string{
 		"   This assumes that the rate is still 36.542500 on 2027-01-09. Check it before you pay.\n\n3. Dhow",
 		"   Accepted 2027-01-08, ready 2027-01-10, collected 2027-01-10\n\n2. Corniche",
 		"   This assumes that the rate is still 37.100000 on 2027-01-10. Check it before you pay.\n\nNo quote",
 	} {
-		if err != nil || !strings.Contains(out.String(), ending) {
-			t.Errorf("got %v and no %q in\n%s", err, ending, &out)
+		if !strings.Contains(page, ending) {
+			t.Errorf("got no %q in\n%s", ending, page)
 		}
 	}
 }
@@ -148,11 +159,8 @@ func TestAQuoteHasAWarningJustWhenItHasHimPayOnALaterDay(t *testing.T) {
 		r := rand.New(rand.NewPCG(seed, 0))
 		sent := time.Date(2027, time.January, 25+r.IntN(14), 0, 0, 0, 0, time.UTC).Format(time.DateOnly)
 		need, most := fmt.Sprint(1+r.IntN(400_000)), fmt.Sprint(1+r.IntN(10))
-		var out strings.Builder
-		if err := run([]string{"../../providers.json", need, sent, "2027-02-04", most}, &out); err != nil {
-			t.Fatal(err)
-		}
-		for _, part := range strings.Split(strings.TrimSuffix(out.String(), "\n"), "\n\n") {
+		page := pageFor(t, sample, need, sent, "2027-02-04", most)
+		for _, part := range strings.Split(strings.TrimSuffix(page, "\n"), "\n\n") {
 			days, last := payDay.FindAllStringSubmatch(part, -1), sent
 			for _, day := range days {
 				last = max(last, day[1])
@@ -183,10 +191,8 @@ func TestAQuoteIsCalledInTimeOnlyUpToItsDueDate(t *testing.T) {
 		"2027-01-14": "2 DAYS LATE",
 		"2026-01-16": "365 DAYS LATE",
 	} {
-		var out strings.Builder
-		err := run([]string{path, "50000", "2027-01-08", due}, &out)
-		if err != nil || !strings.Contains(out.String(), "Arrives 2027-01-16, "+verdict+".\n") {
-			t.Errorf("due on %s: got %v and\n%s", due, err, &out)
+		if page := pageFor(t, path, "50000", "2027-01-08", due); !strings.Contains(page, "Arrives 2027-01-16, "+verdict+".\n") {
+			t.Errorf("due on %s: got\n%s", due, page)
 		}
 	}
 }
@@ -194,10 +200,9 @@ func TestAQuoteIsCalledInTimeOnlyUpToItsDueDate(t *testing.T) {
 func TestEveryProviderOfALongFileIsPrinted(t *testing.T) {
 	providers := "[" + strings.Repeat(distinct+",", 299) + distinct + "]"
 	for need, each := range map[string]string{"50000": ". Distinct\n", "5000000": "No quote from Distinct:"} {
-		var out strings.Builder
-		err := run([]string{fileOf(t, providers), need, "2027-01-08", "2027-01-15"}, &out)
-		if got := strings.Count(out.String(), each); err != nil || got != 300 {
-			t.Errorf("%s rupees: got %v and %d providers", need, err, got)
+		page := pageFor(t, fileOf(t, providers), need, "2027-01-08", "2027-01-15")
+		if got := strings.Count(page, each); got != 300 {
+			t.Errorf("%s rupees: got %d providers", need, got)
 		}
 	}
 }
@@ -218,11 +223,7 @@ func TestBadInputPrintsNoQuotes(t *testing.T) {
 		{`[{"Tariff": {"Rate": 36.1234567}}]`, "50000", "2027-01-10", "more than 6 decimal places"},
 		{`[{"Name": "Blank"}]`, "50000", "2027-01-10", `invalid provider 0 ("Blank")`},
 	} {
-		var out strings.Builder
-		err := run([]string{fileOf(t, c.providers), c.need, "2027-01-07", c.due}, &out)
-		if err == nil || !strings.Contains(err.Error(), c.want) || out.Len() > 0 {
-			t.Errorf("%+v: got %v and %q", c, err, &out)
-		}
+		expectRefusal(t, c.want, fileOf(t, c.providers), c.need, "2027-01-07", c.due)
 	}
 }
 
@@ -237,9 +238,6 @@ func TestABadCommandLinePrintsNoQuotes(t *testing.T) {
 		"isn't a date":         {path, "50000", "08-01-2027", "2027-01-15"},
 		"not-there.json":       {"not-there.json", "50000", "2027-01-08", "2027-01-15"},
 	} {
-		var out strings.Builder
-		if err := run(args, &out); err == nil || !strings.Contains(err.Error(), want) || out.Len() > 0 {
-			t.Errorf("%q: got %v and %q", args, err, &out)
-		}
+		expectRefusal(t, want, args...)
 	}
 }

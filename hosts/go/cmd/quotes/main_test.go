@@ -197,6 +197,55 @@ func TestAQuoteIsCalledInTimeOnlyUpToItsDueDate(t *testing.T) {
 	}
 }
 
+// outline keeps the lines of a page that name a provider, give a verdict or warn of a rate.
+func outline(page string) string {
+	return strings.Join(regexp.MustCompile(`(?m)^(\d+\. |No quote|.*Arrives|.*assumes).*\n`).FindAllString(page, -1), "")
+}
+
+func TestAQuoteSentOnTheLastDayAllowedMayRunIntoTheNextYear(t *testing.T) {
+	want := `1. Corniche Exchange, cash in town
+   QAR 5132 in all, in 2 separate transfers. Arrives 2069-12-31, in time.
+2. Dhow Bank, cash at the district branch
+   Hand over QAR 5008. Arrives 2070-01-03, 3 DAYS LATE.
+3. Himal Express, cash in the village
+   QAR 5128 in all, in 2 separate transfers. Arrives 2070-01-03, 3 DAYS LATE.
+   This assumes that the rate is still 36.300000 on 2070-01-01. Check it before you pay.
+No quote from Pocket Wallet, to a phone: no amount within its limits delivers enough
+`
+	if got := outline(pageFor(t, sample, "185000", "2069-12-31", "2069-12-31", "2")); got != want {
+		t.Errorf("got\n%s", got)
+	}
+}
+
+func TestAtMostNoTransfersMeansOne(t *testing.T) {
+	want := `1. Dhow Bank, cash at the district branch
+   Hand over QAR 5008. Arrives 2027-01-13, 3 DAYS LATE.
+No quote from Corniche Exchange, cash in town: no amount within its limits delivers enough
+No quote from Himal Express, cash in the village: no amount within its limits delivers enough
+No quote from Pocket Wallet, to a phone: no amount within its limits delivers enough
+`
+	page := pageFor(t, sample, "185000", "2027-01-07", "2027-01-10")
+	if got := outline(page); got != want {
+		t.Errorf("got\n%s", got)
+	}
+	expectPage(t, page, sample, "185000", "2027-01-07", "2027-01-10", "0")
+}
+
+func TestOneTransferThatIsBetterThanAnySplitIsPrintedAsOne(t *testing.T) {
+	providers := strings.Replace(contentsOf(t, sample), `"MaxPayout": 100000`, `"AmountStep": 50`, 1)
+	want := `. Corniche Exchange, cash in town
+   Hand over QAR 5900. Arrives 2027-01-10, in time.
+   This assumes that the rate is still 36.542500 on 2027-01-09. Check it before you pay.
+`
+	if got := outline(pageFor(t, fileOf(t, providers), "215000", "2027-01-08", "2027-01-10", "3")); !strings.Contains(got, want) {
+		t.Errorf("got\n%s", got)
+	}
+}
+
+func TestWithNoProvidersOnlyTheRequestIsPrinted(t *testing.T) {
+	expectPage(t, "NPR 50000.00 by 2027-01-10, sent on 2027-01-07\n", fileOf(t, "[]"), "50000", "2027-01-07", "2027-01-10")
+}
+
 func TestEveryProviderOfALongFileIsPrinted(t *testing.T) {
 	providers := "[" + strings.Repeat(distinct+",", 299) + distinct + "]"
 	for need, each := range map[string]string{"50000": ". Distinct\n", "5000000": "No quote from Distinct:"} {
@@ -240,4 +289,11 @@ func TestABadCommandLinePrintsNoQuotes(t *testing.T) {
 	} {
 		expectRefusal(t, want, args...)
 	}
+}
+
+func TestEveryBadArgumentIsGivenInOrder(t *testing.T) {
+	expectRefusal(t, `"50,000" isn't a number such as 12 or 12.50
+"07/01/2027" isn't a date such as 2027-01-31
+"2027-02-30" isn't a date such as 2027-01-31
+"two" isn't a number of transfers such as 2`, sample, "50,000", "07/01/2027", "2027-02-30", "two")
 }

@@ -21,38 +21,32 @@ func main() {
 }
 
 func run(args []string, out io.Writer) error {
+	request, providers, err := readArguments(args)
+	if err != nil {
+		return err
+	}
+	comparison, err := remit.Compare(request, providers)
+	if err != nil {
+		return err
+	}
+	var page bytes.Buffer
+	printComparison(&page, request, providers, comparison)
+	_, err = page.WriteTo(out)
+	return err
+}
+
+// readArguments gives every argument's mistake in its error, and not just the first.
+func readArguments(args []string) (remit.Request, []remit.Provider, error) {
 	if len(args) != 4 && len(args) != 5 {
-		return errors.New("usage: quotes PROVIDERS.json RUPEES SEND-DATE DUE-DATE [MAX-TRANSFERS]")
+		return remit.Request{}, nil, errors.New("usage: quotes PROVIDERS.json RUPEES SEND-DATE DUE-DATE [MAX-TRANSFERS]")
 	}
 	providers, providersErr := readProviders(args[0])
 	need, needErr := remit.ParseRupees(args[1])
 	sent, sentErr := remit.ParseDate(args[2])
 	due, dueErr := remit.ParseDate(args[3])
 	most, mostErr := parseMaxTransfers(args[4:])
-	if err := errors.Join(providersErr, needErr, sentErr, dueErr, mostErr); err != nil {
-		return err
-	}
-
-	comparison, err := remit.Compare(remit.Request{Need: need, Sent: sent, Due: due, MaxTransfers: most}, providers)
-	if err != nil {
-		return err
-	}
-
-	var page bytes.Buffer
-	fmt.Fprintf(&page, "NPR %v by %v, sent on %v\n", need, due, sent)
-	for i, quote := range comparison.Quotes {
-		fmt.Fprintf(&page, "\n%d. %s\n", i+1, providers[quote.Provider].Name)
-		printQuote(&page, quote)
-		if last := quote.Transfers[len(quote.Transfers)-1]; last.Accepted != sent {
-			fmt.Fprintf(&page, "   This assumes that the rate is still %v on %v. Check it before you pay.\n",
-				quote.Rate, last.Accepted)
-		}
-	}
-	for _, leftOut := range comparison.Unavailable {
-		fmt.Fprintf(&page, "\nNo quote from %s: %s\n", providers[leftOut.Provider].Name, leftOut.Reason)
-	}
-	_, err = page.WriteTo(out)
-	return err
+	request := remit.Request{Need: need, Sent: sent, Due: due, MaxTransfers: most}
+	return request, providers, errors.Join(providersErr, needErr, sentErr, dueErr, mostErr)
 }
 
 // parseMaxTransfers reads the optional argument. The library checks its range.
@@ -84,34 +78,53 @@ func readProviders(path string) ([]remit.Provider, error) {
 	return providers, nil
 }
 
-func printQuote(page *bytes.Buffer, q remit.Quote) {
-	verdict := "in time"
-	if q.DaysLate == 1 {
-		verdict = "1 DAY LATE"
-	} else if q.DaysLate > 1 {
-		verdict = fmt.Sprintf("%d DAYS LATE", q.DaysLate)
+func printComparison(page *bytes.Buffer, request remit.Request, providers []remit.Provider, comparison remit.Comparison) {
+	fmt.Fprintf(page, "NPR %v by %v, sent on %v\n", request.Need, request.Due, request.Sent)
+	for i, quote := range comparison.Quotes {
+		printQuote(page, i+1, providers[quote.Provider].Name, quote, request.Sent)
 	}
-	if len(q.Transfers) > 1 {
-		printSplit(page, q, verdict)
-		return
+	for _, leftOut := range comparison.Unavailable {
+		fmt.Fprintf(page, "\nNo quote from %s: %s\n", providers[leftOut.Provider].Name, leftOut.Reason)
 	}
-	fmt.Fprintf(page, "   Hand over QAR %d. Arrives %v, %s.\n", q.Amount, q.Arrives, verdict)
-	printExchange(page, "   ", q.Transfers[0])
-	fmt.Fprintf(page, "   NPR %v - %v pickup fee - %v trip = NPR %v at home (%v over)\n",
-		q.Payout, q.PickupFee, q.TripCost, q.Delivered, q.Surplus)
-	fmt.Fprintf(page, "   Accepted %v, ready %v, collected %v\n", q.Accepted, q.Ready, q.Collected)
 }
 
-func printSplit(page *bytes.Buffer, q remit.Quote, verdict string) {
-	fmt.Fprintf(page, "   QAR %d in all, in %d separate transfers. Arrives %v, %s.\n", q.Amount, len(q.Transfers), q.Arrives, verdict)
-	for i, t := range q.Transfers {
-		fmt.Fprintf(page, "   Transfer %d: hand over QAR %d on %v\n", i+1, t.Amount, t.Accepted)
-		printExchange(page, "      ", t)
-		fmt.Fprintf(page, "      Ready %v, with a pickup fee of NPR %v\n", t.Ready, t.PickupFee)
+// printQuote lays out a whole quote: its heading, its transfers and any warning.
+func printQuote(page *bytes.Buffer, rank int, name string, q remit.Quote, sent remit.Date) {
+	fmt.Fprintf(page, "\n%d. %s\n", rank, name)
+
+	if len(q.Transfers) == 1 {
+		fmt.Fprintf(page, "   Hand over QAR %d. Arrives %v, %s.\n", q.Amount, q.Arrives, verdict(q.DaysLate))
+		printExchange(page, "   ", q.Transfers[0])
+		fmt.Fprintf(page, "   NPR %v - %v pickup fee - %v trip = NPR %v at home (%v over)\n",
+			q.Payout, q.PickupFee, q.TripCost, q.Delivered, q.Surplus)
+		fmt.Fprintf(page, "   Accepted %v, ready %v, collected %v\n", q.Accepted, q.Ready, q.Collected)
+	} else {
+		fmt.Fprintf(page, "   QAR %d in all, in %d separate transfers. Arrives %v, %s.\n",
+			q.Amount, len(q.Transfers), q.Arrives, verdict(q.DaysLate))
+		for i, t := range q.Transfers {
+			fmt.Fprintf(page, "   Transfer %d: hand over QAR %d on %v\n", i+1, t.Amount, t.Accepted)
+			printExchange(page, "      ", t)
+			fmt.Fprintf(page, "      Ready %v, with a pickup fee of NPR %v\n", t.Ready, t.PickupFee)
+		}
+		fmt.Fprintf(page, "   NPR %v in all - %v pickup fees - %v trip = NPR %v at home (%v over)\n",
+			q.Payout, q.PickupFee, q.TripCost, q.Delivered, q.Surplus)
+		fmt.Fprintf(page, "   Collect them together on %v\n", q.Collected)
 	}
-	fmt.Fprintf(page, "   NPR %v in all - %v pickup fees - %v trip = NPR %v at home (%v over)\n",
-		q.Payout, q.PickupFee, q.TripCost, q.Delivered, q.Surplus)
-	fmt.Fprintf(page, "   Collect them together on %v\n", q.Collected)
+
+	if last := q.Transfers[len(q.Transfers)-1]; last.Accepted != sent {
+		fmt.Fprintf(page, "   This assumes that the rate is still %v on %v. Check it before you pay.\n", q.Rate, last.Accepted)
+	}
+}
+
+func verdict(daysLate int) string {
+	switch daysLate {
+	case 0:
+		return "in time"
+	case 1:
+		return "1 DAY LATE"
+	default:
+		return fmt.Sprintf("%d DAYS LATE", daysLate)
+	}
 }
 
 // printExchange shows how one transfer's amount becomes its payout.

@@ -23,12 +23,8 @@ require remit v0.0.0
 replace remit => ../source
 END
 
-# The service's two programs are README.md's first example and the small caller.
-{
-  echo 'package main; import ("fmt"; "log"; "time"; "remit/remit"); func main() {'
-  sed -n '/^```go$/,/^```$/{/^```$/q;/^```go$/!p;}' "$project/README.md"
-  echo '}'
-} >main.go
+# The service's two programs are README.md's example, just as it's shown, and the small caller.
+sed -n '/^```go$/,/^```$/{/^```$/q;/^```go$/!p;}' "$project/README.md" >main.go
 mkdir quotes
 cp "$project/hosts/go/cmd/quotes/main.go" quotes
 go mod vendor

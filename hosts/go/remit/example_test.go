@@ -24,16 +24,20 @@ func ExampleCompare() {
 			PickupDays:     remit.Calendar{Weekend: []time.Weekday{time.Saturday}},
 		},
 	}}
-	comparison, err := remit.Compare(remit.Request{
+	request := remit.Request{
 		Need: need,
 		Sent: remit.Date{Year: 2027, Month: time.January, Day: 7},
 		Due:  remit.Date{Year: 2027, Month: time.January, Day: 10},
-	}, providers)
+	}
+	comparison, err := remit.Compare(request, providers)
 	if err != nil {
 		log.Fatal(err)
 	}
 	for _, quote := range comparison.Quotes {
 		fmt.Println(providers[quote.Provider].Name, quote.Amount, quote.Payout, quote.Arrives)
+		if last := quote.Transfers[len(quote.Transfers)-1]; last.Accepted != request.Sent {
+			fmt.Println("This assumes that the rate is still", quote.Rate, "on", last.Accepted)
+		}
 	}
 	// Output: Himal Express 1393 50021.40 2027-01-10
 }
